@@ -1,0 +1,23 @@
+# Notes
+
+## Open questions
+- The spec doesn't say what "your support at a later meeting" is. Here the chair has no vote, so
+  support is given through the agenda: you promise that the member's favorite amendment will win at
+  least one roll call at the next meeting.
+- The spec wants grudges, and also wants every vote to follow from preferences and deals. So a
+  grudge never overrides a vote. It shows in the ranking that the member openly brings to the next
+  meeting, which has your proposal last.
+
+## Rules that must always hold
+1. **No vote comes from nowhere.** A member votes for the motion that they've agreed to back, and
+   otherwise for the one that they rank higher. The reason that I'm shown is the real one.
+2. **The majority decides.** The winner of each roll call faces the next item on the agenda that I
+   set, and the last one left is adopted.
+3. **I can always win, but never by doing nothing.** Each meeting can be won with the favors that I
+   hold when it opens, and the agenda as first dealt loses.
+4. **Nobody changes their mind behind my back.** Rankings are fixed when a meeting opens, and what
+   I'm shown of them is true.
+5. **The clerk doesn't lie.** What the forecast calls certain is what happens, and it gives away
+   nothing that I haven't found out.
+6. **My favors add up.** I can't spend a favor that I don't hold. One that I've spent stays with
+   that member, as a debt or a grudge, until I've given them my support.
