@@ -1,0 +1,86 @@
+// Debts and grudges, which are all that carries from one meeting to the next.
+import ./members { Price, Seat, seats }
+import ./voting { Deals }
+
+pub const starting_favors = 4
+
+pub type Standing =
+  | square
+  | owed    // They sold a vote at the last meeting, and expect the chair's support at this one.
+  | grudge  // That support never came.
+
+// What a meeting did to one member's standing.
+pub table Change   | leaves: Standing {
+  unchanged        | :square
+  promise_made     | :owed
+  promise_kept     | :square
+  promise_broken   | :grudge
+  grudge_forgiven  | :square
+  grudge_continued | :grudge
+}
+
+table change(standing: Standing, has_deal: Bool, is_supported: Bool) -> Change {
+  :square | false | _     => :unchanged
+  :square | true  | _     => :promise_made
+  :owed   | _     | true  => :promise_kept
+  :owed   | _     | false => :promise_broken
+  :grudge | _     | true  => :grudge_forgiven
+  :grudge | _     | false => :grudge_continued
+}
+
+pub type Ledger { pub readonly standings: [Standing; seats], pub readonly favors: Size }
+  // Every favor is either in the chair's hand or with a member who is waiting for support.
+  claim @favors + range_list(0, seats).sum(seat => held(seat, @standings[seat])) == starting_favors
+
+spec fn held(seat: Seat, standing: Standing) -> Int {
+  if standing is :square { 0 } else { members.at(seat).price else 0 }
+}
+
+pub fn Ledger.new() -> Ledger {
+  Ledger { standings: [:square; seats], favors: starting_favors }
+}
+
+// Returns none if this member won't trade, as nobody will who's still waiting for support.
+pub fn Ledger.price(self, seat: Seat) -> Price? {
+  if @standings[seat] is :square { members.at(seat).price } else { none }
+}
+
+// The favors that these deals take, or none if one of them is with a member who won't trade.
+pub fn Ledger.cost(self, deals: Deals) -> Size? {
+  var total: Size = 0
+  for seat in 0..seats {
+    if deals[seat] is not none { total += try @price(seat) }
+  }
+
+  total
+}
+
+pub fn Ledger.can_afford(self, deals: Deals) -> Bool { @cost(deals) is some(n) and n <= @favors }
+
+// Closes the books on a meeting. `supported` says whose favorite won a roll call.
+pub fn Ledger.settle(edit self, deals: Deals, supported: [Bool; seats]) -> [Change; seats] {
+  require @can_afford(deals)
+
+  claim every seat in 0..seats { @standings[seat] == result[seat].leaves }
+
+  // Every deal leaves a debt, and nothing else does.
+  claim every seat in 0..seats { (@standings[seat] == :owed) == (deals[seat] is not none) }
+
+  // A grudge is held by just those who were waiting for support and didn't get it.
+  claim every seat in 0..seats {
+    (@standings[seat] == :grudge) == ((old @standings)[seat] != :square and not supported[seat])
+  }
+
+  var changes = [Change.unchanged; seats], standings = @standings, favors = Int(@favors)
+  for seat in 0..seats {
+    changes[seat] = change(@standings[seat], deals[seat] is not none, supported[seat])
+    standings[seat] = changes[seat].leaves
+    if members.at(seat).price is some(price) {
+      if changes[seat] is :promise_made { favors -= price }
+      if changes[seat] is :promise_kept | :grudge_forgiven { favors += price }
+    }
+  }
+
+  self = Ledger { standings, favors }
+  changes
+}
