@@ -1,6 +1,8 @@
-// Short ways to write rankings and agendas in tests.
-import ./members { seats }
-import ./voting { Motion, Rankings }
+// Short ways to write rankings, agendas and meetings in tests.
+import ./ledger { Ledger }
+import ./meeting { Meeting }
+import ./members { Seat, seats }
+import ./voting { Deals, Motion, Rankings, no_deals }
 
 // Reads letters such as "AB★".
 pub fn motions(letters: Str) -> List<Motion> {
@@ -18,3 +20,21 @@ pub fn rankings(words: Str) -> Rankings {
 
 // A beats B 5–2, B beats C 5–2 and C beats A 4–3. The proposal beats only C, by 4–3.
 pub fn circle() -> Rankings { rankings("AB★CXY AB★CXY AB★CYX B★CAXY BCXA★Y CXAB★Y CXYAB★") }
+
+// Makes deals such as `[(0, "A")]`, in which the first member backs A.
+pub fn deals(backers: [(Seat, Str)]) -> Deals {
+  var made = no_deals
+  for (seat, letter) in backers { made[seat] = motions(letter)[0] }
+  made
+}
+
+// The circle, with three private members and two soundings.
+pub fn circle_meeting() -> Meeting {
+  Meeting {
+    dealt: motions("★ABC"),
+    rankings: circle(),
+    is_private: [true, true, true, false, false, false, false],
+    soundings: 2,
+    ledger: Ledger.new(),
+  }
+}

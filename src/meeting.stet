@@ -1,0 +1,75 @@
+// One meeting as it was dealt, and the standing orders that say what the chair may do with it.
+import arrays
+import ./ledger { Ledger }
+import ./members { Seat, seats }
+import ./voting { Agenda, Deals, Minutes, Motion, Rankings, no_deals }
+
+pub data Meeting {
+  dealt: Agenda,
+  rankings: Rankings,
+  // These members declare only their favorite, until they're sounded out.
+  is_private: [Bool; seats],
+  soundings: Size,
+  // As it stood when the meeting opened.
+  ledger: Ledger,
+}
+
+// Everything that the chair has arranged by the time the gavel falls.
+pub data Plan { agenda: Agenda, deals: Deals = no_deals }
+
+pub fn Meeting.favorite(self, seat: Seat) -> Motion { @rankings[seat][0] }
+
+// No price buys a member's vote for the motion that they rank last.
+pub fn Meeting.would_back(self, seat: Seat, motion: Motion) -> Bool {
+  @rankings[seat].last() != some(motion)
+}
+
+// The chair may reorder what was dealt and add one decoy, but can't drop or repeat anything.
+pub fn Meeting.allows_agenda(self, agenda: [Motion]) -> Bool {
+  agenda.count(item => item.is_decoy) <= 1 and Motion.all.all(motion => {
+    motion.is_decoy or agenda.count(item => item == motion) == @dealt.count(item => item == motion)
+  })
+}
+
+// A private member has to be sounded out before they'll talk terms.
+fn Meeting.soundings_needed(self, deals: Deals) -> Size {
+  var needed: Size = 0
+  for seat in 0..seats {
+    if @is_private[seat] and deals[seat] is not none { needed += 1 }
+  }
+
+  needed
+}
+
+pub fn Meeting.allows(self, plan: Plan) -> Bool {
+  for seat in 0..seats {
+    if plan.deals[seat] is some(backed) {
+      if not plan.agenda.has(backed) or not @would_back(seat, backed) { return false }
+    }
+  }
+
+  @allows_agenda(plan.agenda)
+    and @ledger.can_afford(plan.deals)
+    and @soundings_needed(plan.deals) <= @soundings
+}
+
+pub fn Meeting.hold(self, plan: Plan) -> Minutes {
+  voting.hold_votes(@rankings, plan.deals, plan.agenda)
+}
+
+pub fn Meeting.is_won_by(self, plan: Plan) -> Bool { @hold(plan).adopted == :proposal }
+
+// The chair has supported a member if their favorite won a roll call.
+pub fn Meeting.supported(self, minutes: Minutes) -> [Bool; seats] {
+  arrays.map(@rankings, ranking => minutes.has_win_for(ranking[0]))
+}
+
+// The motions that have to win a roll call for the chair to keep every promise.
+pub fn Meeting.promised(self) -> List<Motion> {
+  var motions = List<Motion>()
+  for seat in 0..seats {
+    if @ledger.standings[seat] is :owed { motions.push_unique(@favorite(seat)) }
+  }
+
+  motions
+}

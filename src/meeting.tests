@@ -1,0 +1,32 @@
+import ./fixtures { circle_meeting, deals, motions }
+
+fn allows(agenda: Str, backers: [(Seat, Str)]) -> Bool {
+  circle_meeting().allows(Plan { agenda: motions(agenda), deals: deals(backers) })
+}
+
+test "the chair may reorder the agenda and add one decoy" {
+  expect allows(each("★ABC", "CBA★", "AXBC★", "YABC★"), [])
+}
+
+test "the chair may not drop, repeat or invent a motion, or use both decoys" {
+  expect not allows(each("AB★", "ABC", "ABCA★", "ABCD★", "XYABC★", "XXABC★"), [])
+}
+
+test "a deal has to be for something on the agenda, which the member doesn't rank last" {
+  expect allows("ABCX★", [(0, "X")])
+  expect not allows("ABC★", [(0, "X")])
+  expect not allows("ABCY★", [(0, "Y")])
+}
+
+test "deals are limited by favors, and by the soundings that private members need" {
+  expect allows("ABC★", [(0, "★"), (1, "★"), (3, "★")])
+  expect not allows("ABC★", [(0, "★"), (3, "★"), (4, "★")])
+  expect not allows("ABC★", [(0, "★"), (1, "★"), (2, "★")])
+}
+
+test "a member is supported if their favorite wins a roll call" {
+  meeting = circle_meeting()
+  plan = Plan { agenda: motions("ABC★") }
+  expect meeting.is_won_by(plan)
+  expect meeting.supported(meeting.hold(plan)) == [true, true, true, false, false, true, true]
+}
