@@ -1,0 +1,134 @@
+// The clerk's forecast. It works from stances and never sees a meeting, so it can't give away a
+// ranking that the chair hasn't learned.
+import ./members { majority, seats }
+import ./voting { Agenda, Deals, Motion, Ranking, Rankings }
+
+// What the chair knows of one member.
+pub type Stance = known(Ranking) | favors(Motion)
+
+pub type Stances = [Stance; seats]
+
+pub spec fn is_true_of(stance: Stance, ranking: Ranking) -> Bool {
+  match stance {
+    :known(told) => told == ranking
+    :favors(favorite) => favorite == ranking[0]
+  }
+}
+
+pub spec fn are_true_of(stances: Stances, rankings: Rankings) -> Bool {
+  every seat in 0..seats { is_true_of(stances[seat], rankings[seat]) }
+}
+
+// Returns none if the chair can't tell how this member will vote.
+pub fn expected_vote(stance: Stance, deal: Motion?, holder: Motion, challenger: Motion) -> Motion? {
+  claim every ranking: Ranking {
+    if is_true_of(stance, ranking) and result is some(choice) {
+      choice == voting.vote(ranking, deal, holder, challenger).choice
+    }
+  }
+
+  match stance {
+    :known(ranking) => voting.vote(ranking, deal, holder, challenger).choice
+    :favors(favorite) => {
+      if deal == some(holder) or deal == some(challenger) { return deal }
+      if favorite == holder or favorite == challenger { favorite } else { none }
+    }
+  }
+}
+
+// The votes that each side can count on.
+pub data Count { holder: Int, challenger: Int }
+
+pub fn Count.unknown(self) -> Int { seats - @holder - @challenger }
+
+pub fn count(stances: Stances, deals: Deals, holder: Motion, challenger: Motion) -> Count {
+  claim every rankings: Rankings {
+    if are_true_of(stances, rankings) {
+      spec winner = voting.call_roll(rankings, deals, holder, challenger).winner
+      (result.holder < majority or winner == holder)
+        and (result.challenger < majority or winner == challenger)
+    }
+  }
+
+  var votes: [Motion?; seats] = [none; seats]
+  for seat in 0..seats {
+    votes[seat] = expected_vote(stances[seat], deals[seat], holder, challenger)
+  }
+
+  Count {
+    holder: votes.count(choice => choice == some(holder)),
+    challenger: votes.count(choice => choice == some(challenger)),
+  }
+}
+
+// Which motions could be standing after `challenger` has faced whichever of `holders` got this far.
+fn possible_winners(
+  stances: Stances,
+  deals: Deals,
+  holders: [Motion],
+  challenger: Motion,
+) -> List<Motion> {
+  claim every rankings: Rankings {
+    if are_true_of(stances, rankings) {
+      every holder in holders {
+        result.has(voting.call_roll(rankings, deals, holder, challenger).winner)
+      }
+    }
+  }
+
+  var winners = holders.filter(holder => {
+    holder == challenger or count(stances, deals, holder, challenger).challenger < majority
+  })
+
+  if holders.any(holder => count(stances, deals, holder, challenger).holder < majority) {
+    winners.push(challenger)
+  }
+
+  winners
+}
+
+// For each item on the agenda, the motions that could be standing once it has been called.
+pub fn standing(stances: Stances, deals: Deals, agenda: Agenda) -> List<List<Motion>> {
+  claim result.size == agenda.size
+
+  // Whatever the private members really think, the motion that's standing is among those listed.
+  claim every rankings: Rankings {
+    if are_true_of(stances, rankings) {
+      every i in 0..agenda.size { result[i].has(voting.survivor(rankings, deals, agenda, i)) }
+    }
+  }
+
+  var steps: List<List<Motion>> = [[agenda[0]]]
+  for next in 1..agenda.size {
+    steps.push(possible_winners(stances, deals, steps[next - 1], agenda[next]))
+  }
+
+  steps
+}
+
+pub type Outlook = sure | in_doubt | hopeless
+
+fn outlook(possible: [Motion], motion: Motion) -> Outlook {
+  if not possible.has(motion) { return :hopeless }
+  if possible.all(other => other == motion) { :sure } else { :in_doubt }
+}
+
+// Whether the chair's proposal will be adopted.
+pub fn adoption(stances: Stances, deals: Deals, agenda: Agenda) -> Outlook {
+  claim every rankings: Rankings {
+    if are_true_of(stances, rankings) {
+      spec is_adopted = voting.hold_votes(rankings, deals, agenda).adopted == :proposal
+      (result != :sure or is_adopted) and (result != :hopeless or not is_adopted)
+    }
+  }
+
+  outlook(standing(stances, deals, agenda)[agenda.size - 1], :proposal)
+}
+
+// Whether a motion will win a roll call. If it loses its first it gets no other, so that's the one
+// that counts.
+pub fn any_win(stances: Stances, deals: Deals, agenda: Agenda, motion: Motion) -> Outlook {
+  position = agenda.find(motion) else return :hopeless
+  if agenda.size == 1 { return :hopeless }
+  outlook(standing(stances, deals, agenda)[max(position, 1)], motion)
+}
