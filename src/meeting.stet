@@ -1,5 +1,6 @@
 // One meeting as it was dealt, and the standing orders that say what the chair may do with it.
 import arrays
+import ./forecast { Stance, Stances }
 import ./ledger { Ledger }
 import ./members { Seat, seats }
 import ./voting { Agenda, Deals, Minutes, Motion, Rankings, no_deals }
@@ -18,6 +19,19 @@ pub data Meeting {
 pub data Plan { agenda: Agenda, deals: Deals = no_deals }
 
 pub fn Meeting.favorite(self, seat: Seat) -> Motion { @rankings[seat][0] }
+
+// What the chair knows, if it's only these members' rankings that are still hidden.
+pub fn Meeting.stances(self, is_hidden: [Bool; seats]) -> Stances {
+  claim forecast.are_true_of(result, @rankings)
+  claim every seat in 0..seats { (result[seat] is :favors(_)) == is_hidden[seat] }
+
+  var stances = [Stance.favors(:proposal); seats]
+  for seat in 0..seats {
+    stances[seat] = if is_hidden[seat] { :favors(@favorite(seat)) } else { :known(@rankings[seat]) }
+  }
+
+  stances
+}
 
 // No price buys a member's vote for the motion that they rank last.
 pub fn Meeting.would_back(self, seat: Seat, motion: Motion) -> Bool {

@@ -1,0 +1,124 @@
+// Searches for a plan that's sure to carry the proposal, going by what the chair knows.
+import ./forecast { Stances }
+import ./meeting { Meeting, Plan }
+import ./members { majority, seats }
+import ./voting { Agenda, Deals, Motion, no_deals }
+
+// The means that a plan may use. Each allows those above it too.
+pub table Means | allows_decoy: Bool | max_deals: Int {
+  reordering    | false              | 0
+  decoy         | true               | 0
+  one_deal      | true               | 1
+  two_deals     | true               | 2
+}
+
+const max_motions = 8
+
+// A set of positions in a Search's `motions`, with a bit for each.
+type Uncalled = u8
+
+fn bit(position: Size) -> Uncalled { u8(1) << position }
+
+type Search {
+  motions: [Motion],
+  promised: [Motion],
+  // Whether one motion is sure to beat another, by their positions.
+  beats: [[Bool; max_motions]; max_motions] = [[false; max_motions]; max_motions],
+  // The states from which there's no win, by the holder and then by what's uncalled.
+  is_dead_end: [[Bool; 256]; max_motions] = [[false; 256]; max_motions],
+  order: List<Motion> = [],
+}
+
+// Whether the plan can survive this motion's losing before it has won anything.
+fn Search.can_spare(self, position: Size) -> Bool {
+  @motions[position] != :proposal and not @promised.has(@motions[position])
+}
+
+// Adds the uncalled motions to `order` so that the proposal wins, or else leaves it as it was.
+fn Search.finish(edit self, holder: Size, has_won: Bool, uncalled: Uncalled) -> Bool {
+  if uncalled == 0 { return @motions[holder] == :proposal }
+  if @is_dead_end[holder][uncalled] { return false }
+  may_lose = if has_won { @motions[holder] != :proposal } else { @can_spare(holder) }
+
+  for next in 0..@motions.size {
+    if (uncalled & bit(next)) == 0 { continue }
+    rest = uncalled & ~bit(next)
+    @order.push(@motions[next])
+    if @beats[next][holder] and may_lose and @finish(next, true, rest) { return true }
+    if @beats[holder][next] and @can_spare(next) and @finish(holder, true, rest) { return true }
+    _ = @order.pop()
+  }
+
+  if has_won { @is_dead_end[holder][uncalled] = true }
+  false
+}
+
+// An order in which the proposal is sure to be adopted, and each promised motion to win a roll
+// call.
+fn winning_order(stances: Stances, deals: Deals, motions: [Motion], promised: [Motion]) -> Agenda? {
+  require motions.size <= max_motions
+
+  var search = Search { motions, promised }
+  for i in 0..motions.size {
+    for j in 0..i {
+      count = forecast.count(stances, deals, motions[i], motions[j])
+      search.beats[i][j] = count.holder >= majority
+      search.beats[j][i] = count.challenger >= majority
+    }
+  }
+
+  everything = u8((1 << motions.size) - 1)
+  for first, motion in motions {
+    search.order = [motion]
+    if search.finish(first, false, everything & ~bit(first)) { return search.order }
+  }
+
+  none
+}
+
+// Every way to make exactly `count` affordable deals for these motions with known members.
+pub fn possible_deals(
+  meeting: Meeting,
+  stances: Stances,
+  motions: [Motion],
+  count: Int,
+) -> List<Deals> {
+  if count <= 0 { return [no_deals] }
+  var found = List<Deals>()
+  for fewer in possible_deals(meeting, stances, motions, count - 1) {
+    // Each set is made once, by adding its members in the order that they sit.
+    for seat in reverse 0..seats {
+      if fewer[seat] is not none { break }
+      for motion in motions {
+        var deals = fewer
+        deals[seat] = motion
+        is_open = stances[seat] is :known(_) and meeting.would_back(seat, motion)
+        if is_open and meeting.ledger.can_afford(deals) { found.push(deals) }
+      }
+    }
+  }
+
+  found
+}
+
+// Returns a plan with as few deals as will do, and with no decoy unless that takes more deals.
+pub fn solve(meeting: Meeting, stances: Stances, means: Means, promised: [Motion]) -> Plan? {
+  var slates: List<List<Motion>> = [meeting.dealt]
+  if means.allows_decoy {
+    for motion in Motion.all {
+      if motion.is_decoy { slates.push(meeting.dealt + [motion]) }
+    }
+  }
+
+  for count in 0..=means.max_deals {
+    for slate in slates {
+      for deals in possible_deals(meeting, stances, slate, count) {
+        if winning_order(stances, deals, slate, promised) is some(agenda) {
+          return Plan { agenda, deals }
+        }
+      }
+    }
+  }
+
+  none
+}
