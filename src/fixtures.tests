@@ -28,13 +28,12 @@ pub fn deals(backers: [(Seat, Str)]) -> Deals {
   made
 }
 
-// The circle, with three private members and two soundings.
+// The circle, with three private members.
 pub fn circle_meeting() -> Meeting {
   Meeting {
     dealt: motions("★ABC"),
     rankings: circle(),
     is_private: [true, true, true, false, false, false, false],
-    soundings: 2,
     ledger: Ledger.new(),
   }
 }

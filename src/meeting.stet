@@ -5,12 +5,14 @@ import ./ledger { Ledger }
 import ./members { Seat, seats }
 import ./voting { Agenda, Deals, Minutes, Motion, Rankings, no_deals }
 
+// How many members the chair has time to sound out before a meeting.
+pub const soundings = 2
+
 pub data Meeting {
   dealt: Agenda,
   rankings: Rankings,
   // These members declare only their favorite, until they're sounded out.
   is_private: [Bool; seats],
-  soundings: Size,
   // As it stood when the meeting opened.
   ledger: Ledger,
 }
@@ -64,7 +66,7 @@ pub fn Meeting.allows(self, plan: Plan) -> Bool {
 
   @allows_agenda(plan.agenda)
     and @ledger.can_afford(plan.deals)
-    and @soundings_needed(plan.deals) <= @soundings
+    and @soundings_needed(plan.deals) <= soundings
 }
 
 pub fn Meeting.hold(self, plan: Plan) -> Minutes {
