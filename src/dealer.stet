@@ -20,7 +20,8 @@ pub table Round | amendments: Size | private: Size | needs: Means {
 pub type Puzzle { pub readonly meeting: Meeting, pub readonly solution: Plan }
   // It can be won within the standing orders, with the favors that are held when it opens.
   claim @meeting.allows(@solution) and @meeting.is_won_by(@solution)
-  // The agenda as first dealt loses.
+  // The agenda as first dealt is in order, and loses.
+  claim @meeting.allows_agenda(@meeting.dealt)
   claim not @meeting.is_won_by(Plan { agenda: @meeting.dealt })
 
 // The only way to make a Puzzle.
@@ -28,6 +29,7 @@ pub fn Puzzle.checked(take meeting: Meeting, take solution: Plan) -> Puzzle? {
   claim if result is some(puzzle) { puzzle.meeting == meeting }
 
   if not meeting.allows(solution) or not meeting.is_won_by(solution) { return none }
+  if not meeting.allows_agenda(meeting.dealt) { return none }
   if meeting.is_won_by(Plan { agenda: meeting.dealt }) { return none }
   Puzzle { meeting, solution }
 }
@@ -125,7 +127,7 @@ fn falls_to_brute_force(meeting: Meeting) -> Bool {
   stances = meeting.stances(nobody)
   for count in 0..=meeting.ledger.favors {
     for deals in solver.possible_deals(meeting, stances, [:proposal], count) {
-      if meeting.is_won_by(Plan { agenda, deals }) { return true }
+      if meeting.is_won_by(Plan { agenda: copy agenda, deals }) { return true }
     }
   }
 

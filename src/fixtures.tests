@@ -1,6 +1,7 @@
 // Short ways to write rankings, agendas and meetings in tests.
+import ./dealer { Puzzle }
 import ./ledger { Ledger }
-import ./meeting { Meeting }
+import ./meeting { Meeting, Plan }
 import ./members { Seat, seats }
 import ./voting { Deals, Motion, Rankings, no_deals }
 
@@ -36,4 +37,9 @@ pub fn circle_meeting() -> Meeting {
     is_private: [true, true, true, false, false, false, false],
     ledger: Ledger.new(),
   }
+}
+
+pub fn circle_puzzle(ledger: Ledger = Ledger.new()) -> Puzzle {
+  meeting = Meeting { ..circle_meeting(), ledger }
+  Puzzle.checked(meeting, Plan { agenda: motions("ABC★") }) else panic("the circle is fair")
 }

@@ -1,0 +1,119 @@
+// What the chair can do before the gavel falls. Nothing here is final, except a sounding.
+import ./dealer { Puzzle }
+import ./forecast { Stances }
+import ./meeting { Meeting, Plan, soundings }
+import ./members { Seat, seats }
+import ./voting { Motion }
+
+pub type Sitting {
+  pub readonly puzzle: Puzzle,
+  pub readonly plan: Plan,
+  pub readonly is_hidden: [Bool; seats],
+  pub readonly soundings_left: Size,
+}
+  // No move changes a ranking, or anything else about the meeting.
+  claim every method { @puzzle == old @puzzle }
+  // Nothing is dropped from the agenda or repeated, and it has at most one decoy.
+  claim @puzzle.meeting.allows_agenda(@plan.agenda)
+  // The chair never promises more than the favors in hand.
+  claim @puzzle.meeting.ledger.can_afford(@plan.deals)
+
+pub type Refusal =
+  | already_known
+  | no_soundings_left
+  | never_trades
+  | awaits_support
+  | holds_grudge
+  | not_sounded_out
+  | ranks_it_last
+  | too_few_favors
+
+pub fn Sitting.new(take puzzle: Puzzle) -> Sitting {
+  claim result.puzzle == puzzle and result.plan == Plan { agenda: puzzle.meeting.dealt }
+
+  plan = Plan { agenda: puzzle.meeting.dealt }
+  Sitting { plan, is_hidden: puzzle.meeting.is_private, soundings_left: soundings, puzzle }
+}
+
+pub fn Sitting.meeting(self) -> read Meeting { @puzzle.meeting }
+
+pub fn Sitting.stances(self) -> Stances {
+  claim forecast.are_true_of(result, @puzzle.meeting.rankings)
+
+  @meeting().stances(@is_hidden)
+}
+
+pub fn Sitting.favors_left(self) -> Int {
+  claim result >= 0
+
+  ledger = @meeting().ledger
+  ledger.favors - (ledger.cost(@plan.deals) else panic("the deals are affordable"))
+}
+
+pub fn Sitting.swap(edit self, position: Size, other: Size) {
+  require position < @plan.agenda.size and other < @plan.agenda.size
+
+  @plan.agenda.swap(position, other)
+}
+
+pub fn Sitting.decoy(self) -> Motion? { @plan.agenda.first_where(motion => motion.is_decoy) }
+
+// Puts a decoy at the head of the agenda, or none. One that it replaces takes its deals with it.
+pub fn Sitting.set_decoy(edit self, decoy: Motion?) {
+  require decoy is none | some(:x) | some(:y)
+
+  for seat in 0..seats {
+    if @plan.deals[seat] is some(backed) and backed.is_decoy { @call_off(seat) }
+  }
+
+  var agenda = @plan.agenda.filter(motion => not motion.is_decoy)
+  if decoy is some(motion) { agenda.insert(0, motion) }
+  @plan.agenda = agenda
+}
+
+pub fn Sitting.sound_out(edit self, seat: Seat) {
+  claim succeeds == (old @is_hidden[seat] and old @soundings_left > 0)
+  claim if succeeds {
+    not @is_hidden[seat] and @soundings_left == old @soundings_left - 1
+  }
+
+  if not @is_hidden[seat] { fail Refusal.already_known }
+  if @soundings_left == 0 { fail Refusal.no_soundings_left }
+  @is_hidden[seat] = false
+  @soundings_left -= 1
+}
+
+// Why this member won't talk terms at all, whatever the motion.
+pub fn Sitting.refusal_to_trade(self, seat: Seat) -> Refusal? {
+  if members.at(seat).price is none { return :never_trades }
+  match @meeting().ledger.standings[seat] {
+    :owed => :awaits_support
+    :grudge => :holds_grudge
+    :square => if @is_hidden[seat] { :not_sounded_out } else { none }
+  }
+}
+
+// Promises support at the next meeting, if the member will back the motion at this position today.
+// It replaces any earlier deal with them.
+pub fn Sitting.bargain(edit self, seat: Seat, position: Size) {
+  require position < @plan.agenda.size
+
+  claim if fails { self == old self }
+  claim if succeeds { @plan.deals[seat] == some(@plan.agenda[position]) }
+
+  // This comes first, so that a refusal never gives away part of a hidden ranking.
+  if @refusal_to_trade(seat) is some(refusal) { fail refusal }
+
+  motion = @plan.agenda[position]
+  if not @meeting().would_back(seat, motion) { fail Refusal.ranks_it_last }
+
+  var deals = @plan.deals
+  deals[seat] = motion
+  if not @meeting().ledger.can_afford(deals) { fail Refusal.too_few_favors }
+  @plan.deals = deals
+}
+
+pub fn Sitting.call_off(edit self, seat: Seat) { @plan.deals[seat] = none }
+
+// Goes back to the agenda as dealt, with no deals. What was learned stays learned.
+pub fn Sitting.start_over(edit self) { @plan = Plan { agenda: @meeting().dealt } }
