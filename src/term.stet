@@ -1,0 +1,73 @@
+// A term of office: six meetings, with the ledger carried from each to the next.
+import random
+import ./dealer { Puzzle, Round }
+import ./ledger { Change, Ledger }
+import ./meeting { Plan }
+import ./members { seats }
+import ./sitting { Sitting }
+import ./voting { Minutes }
+
+pub const points_for_carrying = 10
+pub const points_for_breaking_a_promise = -4
+
+// All that happened at one meeting.
+pub data Record {
+  puzzle: Puzzle,
+  plan: Plan,
+  minutes: Minutes,
+  changes: [Change; seats],
+  // As the meeting left it.
+  ledger: Ledger,
+  // The favors and soundings that the chair had no need of.
+  spare: Int,
+}
+
+pub fn Record.is_carried(self) -> Bool { @minutes.adopted == :proposal }
+
+pub fn Record.count(self, change: Change) -> Int { @changes.count(each => each == change) }
+
+pub fn Record.points(self) -> Int {
+  won = if @is_carried() { points_for_carrying + @spare } else { 0 }
+  won + points_for_breaking_a_promise * @count(:promise_broken)
+}
+
+pub type Term { pub readonly seed: u32, pub readonly records: List<Record> }
+
+pub fn Term.new(seed: u32) -> Term { Term { seed, records: [] } }
+
+pub fn Term.ledger(self) -> Ledger { @records.last()?.ledger else Ledger.new() }
+
+pub fn Term.points(self) -> Int { @records.sum(record => record.points()) }
+
+// Deals the next meeting, or returns none once the term is over.
+pub fn Term.open_meeting(self) -> Sitting? {
+  claim (result is none) == (@records.size >= Round.all.size)
+  claim if result is some(opened) { opened.puzzle.meeting.ledger == @ledger() }
+
+  round = try Round.all.get(@records.size)
+  var rng = random.stream(@seed, @records.size)
+  Sitting.new(dealer.deal(edit rng, round, @ledger()))
+}
+
+// Holds the votes, and adds the meeting to the records.
+pub fn Term.bang_gavel(edit self, sitting: Sitting) -> Record {
+  // The votes are those of the rankings that were dealt, on the agenda and deals that were set.
+  claim result.minutes
+    == voting.hold_votes(sitting.puzzle.meeting.rankings, sitting.plan.deals, sitting.plan.agenda)
+
+  claim @records == old @records + [result]
+
+  // Each deal is carried forward as a debt.
+  claim every seat in 0..seats {
+    (@ledger().standings[seat] == :owed) == (sitting.plan.deals[seat] is not none)
+  }
+
+  meeting = sitting.meeting()
+  minutes = meeting.hold(sitting.plan)
+  var ledger = copy meeting.ledger
+  changes = ledger.settle(sitting.plan.deals, meeting.supported(minutes))
+  spare = sitting.favors_left() + sitting.soundings_left
+  record = Record { puzzle: sitting.puzzle, plan: sitting.plan, minutes, changes, ledger, spare }
+  @records.push(record)
+  record
+}
