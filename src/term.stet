@@ -33,6 +33,9 @@ pub fn Record.points(self) -> Int {
 
 pub type Term { pub readonly seed: u32, pub readonly records: List<Record> }
 
+// Short enough to pass on to a friend.
+pub fn random_seed() -> u32 { u32(Random.below(1_000_000)) }
+
 pub fn Term.new(seed: u32) -> Term { Term { seed, records: [] } }
 
 pub fn Term.ledger(self) -> Ledger { @records.last()?.ledger else Ledger.new() }

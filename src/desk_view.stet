@@ -1,0 +1,196 @@
+// The screen on which the chair arranges a meeting. All that it says of how members will vote comes
+// from their stances, so that a hidden ranking stays hidden.
+import extra/term_ui as ui
+import extra/tui { Run, Style }
+import ./desk { Desk }
+import ./forecast { Outlook, Stances }
+import ./ledger { starting_favors }
+import ./look { bad, cell, good, letter, muted, run, strong, wary }
+import ./meeting { soundings }
+import ./members { Seat, majority, seats }
+import ./voting { Deals, Motion }
+
+table verdict(outlook: Outlook) -> Str {
+  :sure     => "your proposal will carry"
+  :in_doubt => "your proposal might carry"
+  :hopeless => "your proposal will fail"
+}
+
+pub fn show(edit desk: Desk, title: Str) {
+  sitting = desk.sitting
+  look.header(
+    title,
+    [run("Favors ")]
+      + look.tokens(sitting.favors_left(), starting_favors)
+      + [run("  Soundings ")]
+      + look.tokens(sitting.soundings_left, soundings),
+  )
+
+  agenda_panel(desk)
+  members_panel(desk)
+  ui.column(height: :fill, padding: (1, 0), () => ui.text(desk.notice))
+  look.key_bar([("↑↓", "item"), ("←→", "move it"), ("1-7", "member")])
+  handle_keys(edit desk)
+}
+
+fn handle_keys(edit desk: Desk) {
+  if ui.is_pressed(:up) or ui.is_pressed(:char('k')) { desk.select_item(-1) }
+  if ui.is_pressed(:down) or ui.is_pressed(:char('j')) { desk.select_item(1) }
+  if ui.is_pressed(:left) or ui.is_pressed(:char('h')) { desk.move_item(-1) }
+  if ui.is_pressed(:right) or ui.is_pressed(:char('l')) { desk.move_item(1) }
+  if ui.is_pressed(:tab) { desk.select_next_seat() }
+  for seat in 0..seats {
+    if ui.is_pressed(:char(Char(u8('1' + seat)))) { desk.select_seat(seat) }
+  }
+}
+
+fn marker(is_selected: Bool) -> Run {
+  run(if is_selected { "▸ " } else { "  " }, strong)
+}
+
+fn agenda_panel(desk: Desk) {
+  plan = desk.sitting.plan
+  stances = desk.sitting.stances()
+  outlook = forecast.adoption(stances, plan.deals, plan.agenda)
+  standing = forecast.standing(stances, plan.deals, plan.agenda)
+  in_play = Motion.all.filter(motion => motion.is_decoy or plan.agenda.has(motion))
+
+  title = "Agenda: {verdict(outlook)}"
+  ui.panel(title, padding: (1, 0), border_style: look.for_outlook(outlook), () => {
+    agenda_row(
+      [run("    Called in this order", muted)],
+      [run("Would beat", muted)],
+      [run("The clerk expects", muted)],
+    )
+
+    for position, motion in plan.agenda {
+      is_selected = position == desk.item
+      style = if motion is :proposal { look.for_motion(motion) } else { Style {} }
+      name = run(desk.dispute.title(motion), Style { ..style, reverse: is_selected })
+      agenda_row(
+        [marker(is_selected), letter(motion), run(" "), name],
+        victims(stances, plan.deals, motion, in_play),
+        expectation(stances, plan.deals, standing, position, motion),
+      )
+    }
+
+    for decoy in in_play.filter(motion => not plan.agenda.has(motion)) {
+      agenda_row(
+        [marker(false), letter(decoy), run(" {desk.dispute.title(decoy)}", muted)],
+        victims(stances, plan.deals, decoy, in_play),
+        [run("decoy, in your drawer", muted)],
+      )
+    }
+  })
+}
+
+fn agenda_row(take name: List<Run>, take beats: List<Run>, take expected: List<Run>) {
+  ui.row(() => {
+    cell(name, :weighted(34))
+    cell(beats, :weighted(18))
+    cell(expected, :weighted(24))
+  })
+}
+
+// A column for each rival, with its letter if `motion` would beat it.
+fn victims(stances: Stances, deals: Deals, motion: Motion, rivals: [Motion]) -> List<Run> {
+  rivals.map(rival => {
+    if rival == motion { return run("  ") }
+    count = forecast.count(stances, deals, motion, rival)
+    if count.holder >= majority { return run("{rival.letter} ", look.for_motion(rival)) }
+    if count.challenger >= majority { run("· ", muted) } else { run("? ", wary) }
+  })
+}
+
+// What should happen when the motion at this position is called.
+fn expectation(
+  stances: Stances,
+  deals: Deals,
+  standing: [List<Motion>],
+  position: Size,
+  motion: Motion,
+) -> List<Run> {
+  if position == 0 { return [run("takes the floor first", muted)] }
+  [holder] = standing[position - 1] else {
+    if standing[position] is [winner] { return [letter(winner), run(" wins either way")] }
+    return [run("{standing[position].map(each => each.letter).join("/")} may survive", wary)]
+  }
+
+  count = forecast.count(stances, deals, holder, motion)
+  (ahead, behind) = if count.holder > count.challenger {
+    (holder, motion)
+  } else {
+    (motion, holder)
+  }
+
+  most = max(count.holder, count.challenger)
+  tally = "{most}–{min(count.holder, count.challenger)}"
+  runs = if most >= majority {
+    [letter(ahead), run(" beats "), letter(behind), run(" {tally}")]
+  } else {
+    [letter(ahead), run(" or ", wary), letter(behind), run("? {tally}", wary)]
+  }
+
+  if count.unknown() == 0 { runs } else { runs + [run(", {count.unknown()} unknown", muted)] }
+}
+
+// The motion that the selected one will meet first, if that's known.
+fn first_rival(desk: Desk, stances: Stances) -> Motion? {
+  plan = desk.sitting.plan
+  if desk.item == 0 { return plan.agenda.get(1) }
+  [holder] = forecast.standing(stances, plan.deals, plan.agenda)[desk.item - 1] else return none
+  holder
+}
+
+fn members_panel(desk: Desk) {
+  stances = desk.sitting.stances()
+  rival = first_rival(desk, stances)
+  ui.panel("Members and their rankings, best first", padding: (1, 0), () => {
+    for seat in 0..seats {
+      is_selected = seat == desk.seat
+      name = run(members.at(seat).title, Style { reverse: is_selected })
+      ranking = match stances[seat] {
+        :known(order) => look.ranking(order, desk.motion(), rival)
+        :favors(favorite) => {
+          look.ranking([favorite], desk.motion(), rival) + [run(" … and won't say", muted)]
+        }
+      }
+
+      ui.row(() => {
+        cell([marker(is_selected), run("{seat + 1} ", muted), name], :weighted(18))
+        cell(ranking, :weighted(25))
+        cell(terms(desk, stances, seat), :weighted(33))
+      })
+    }
+  })
+}
+
+// Where the chair stands with this member.
+fn terms(desk: Desk, stances: Stances, seat: Seat) -> List<Run> {
+  plan = desk.sitting.plan
+  meeting = desk.sitting.meeting()
+  price = members.at(seat).price else return [run("Not for sale", muted)]
+  if plan.deals[seat] is some(backed) {
+    return [
+      run("Deal: backs ", good),
+      letter(backed),
+      run(" for {price.with_noun("favor", "favors")}", good),
+    ]
+  }
+
+  grievance = match meeting.ledger.standings[seat] {
+    :square => return [run("Asks {price.with_noun("favor", "favors")}", muted)]
+    :owed => run("Owed a win for ", wary)
+    :grudge => run("Grudge till a win for ", bad)
+  }
+
+  favorite = meeting.favorite(seat)
+  outlook = forecast.any_win(stances, plan.deals, plan.agenda, favorite)
+  [grievance, letter(favorite), run(" {debt_mark(outlook)}", look.for_outlook(outlook))]
+}
+
+table debt_mark(outlook: Outlook) -> Str {
+  :sure     => "✓ met"
+  :in_doubt => "? unsure"
+  :hopeless => "✗ unmet"
+}
