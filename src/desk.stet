@@ -1,7 +1,7 @@
 // The chair's desk before the gavel: the sitting, what's selected, and the last thing said.
 import ./disputes { Dispute }
 import ./members { Seat, seats }
-import ./sitting { Sitting }
+import ./sitting { Refusal, Sitting }
 import ./voices
 import ./voting { Motion }
 
@@ -41,3 +41,69 @@ pub fn Desk.select_seat(edit self, seat: Seat) {
 }
 
 pub fn Desk.select_next_seat(edit self) { @select_seat((@seat + 1) % seats) }
+
+// Each press brings out the next decoy, and after the last puts them away.
+pub fn Desk.cycle_decoy(edit self) {
+  decoy: Motion? = match @sitting.decoy() {
+    none => :x
+    some(:x) => :y
+    else => none
+  }
+
+  @sitting.set_decoy(decoy)
+  @item = 0
+  @notice = match decoy {
+    some(motion) => "With a straight face, you introduce “{@dispute.title(motion)}”."
+    none => "You put the decoy back in your drawer."
+  }
+}
+
+pub fn Desk.sound_out(edit self) {
+  @sitting.sound_out(@seat) catch refusal {
+    @notice = @explain(refusal)
+    return
+  }
+
+  member = members.at(@seat)
+  @notice = "You take {member.title} to tea. “{voices.of(member).when_sounded_out}”"
+}
+
+// Makes a deal for the selected motion, or calls it off if it has been made.
+pub fn Desk.toggle_deal(edit self) {
+  member = members.at(@seat)
+  if @sitting.plan.deals[@seat] == some(@motion()) {
+    @sitting.call_off(@seat)
+    @notice = "You call off your deal with {member.title}."
+    return
+  }
+
+  @sitting.bargain(@seat, @item) catch refusal {
+    @notice = @explain(refusal)
+    return
+  }
+
+  @notice =
+    "“{voices.of(member).when_offered_a_deal}” {member.title} will back {@motion().letter} today, "
+      + "and you promise that their favorite will win a roll call at the next meeting."
+}
+
+pub fn Desk.start_over(edit self) {
+  @sitting.start_over()
+  @item = 0
+  @notice = "The agenda is as it was dealt, and all deals are off."
+}
+
+fn Desk.explain(self, refusal: Refusal) -> Text {
+  member = members.at(@seat)
+  name = member.title
+  match refusal {
+    :already_known => "You already know where {name} stands."
+    :no_soundings_left => "There's no time to sound out anyone else before this meeting."
+    :never_trades => "“{voices.of(member).when_offered_a_deal}” {name} never trades."
+    :awaits_support => "{name} won't deal again until you've kept your last promise."
+    :holds_grudge => "{name} holds a grudge, and won't deal until you've made amends."
+    :not_sounded_out => "{name} won't talk terms until you've sounded them out (s)."
+    :ranks_it_last => "{name} ranks {@motion().letter} last, and won't back it at any price."
+    :too_few_favors => "You haven't enough favors left for {name}."
+  }
+}

@@ -10,6 +10,15 @@ import ./meeting { soundings }
 import ./members { Seat, majority, seats }
 import ./voting { Deals, Motion }
 
+const keys: List<(Str, Str)> = [
+  ("↑↓", "item"),
+  ("←→", "move"),
+  ("d", "decoy"),
+  ("1-7", "member"),
+  ("s", "sound out"),
+  ("p", "promise"),
+]
+
 table verdict(outlook: Outlook) -> Str {
   :sure     => "your proposal will carry"
   :in_doubt => "your proposal might carry"
@@ -29,7 +38,7 @@ pub fn show(edit desk: Desk, title: Str) {
   agenda_panel(desk)
   members_panel(desk)
   ui.column(height: :fill, padding: (1, 0), () => ui.text(desk.notice))
-  look.key_bar([("↑↓", "item"), ("←→", "move it"), ("1-7", "member")])
+  look.key_bar(keys)
   handle_keys(edit desk)
 }
 
@@ -38,6 +47,10 @@ fn handle_keys(edit desk: Desk) {
   if ui.is_pressed(:down) or ui.is_pressed(:char('j')) { desk.select_item(1) }
   if ui.is_pressed(:left) or ui.is_pressed(:char('h')) { desk.move_item(-1) }
   if ui.is_pressed(:right) or ui.is_pressed(:char('l')) { desk.move_item(1) }
+  if ui.is_pressed(:char('d')) { desk.cycle_decoy() }
+  if ui.is_pressed(:char('s')) { desk.sound_out() }
+  if ui.is_pressed(:char('p')) { desk.toggle_deal() }
+  if ui.is_pressed(:char('r')) { desk.start_over() }
   if ui.is_pressed(:tab) { desk.select_next_seat() }
   for seat in 0..seats {
     if ui.is_pressed(:char(Char(u8('1' + seat)))) { desk.select_seat(seat) }
