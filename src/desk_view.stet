@@ -5,7 +5,7 @@ import extra/tui { Run, Style }
 import ./desk { Desk }
 import ./forecast { Outlook, Stances }
 import ./ledger { starting_favors }
-import ./look { bad, cell, good, letter, muted, run, strong, wary }
+import ./look { bad, cell, good, letter, marker, muted, run, wary }
 import ./meeting { soundings }
 import ./members { Seat, majority, seats }
 import ./voting { Deals, Motion }
@@ -17,6 +17,7 @@ const keys: List<(Str, Str)> = [
   ("1-7", "member"),
   ("s", "sound out"),
   ("p", "promise"),
+  ("g", "gavel"),
 ]
 
 table verdict(outlook: Outlook) -> Str {
@@ -55,10 +56,6 @@ fn handle_keys(edit desk: Desk) {
   for seat in 0..seats {
     if ui.is_pressed(:char(Char(u8('1' + seat)))) { desk.select_seat(seat) }
   }
-}
-
-fn marker(is_selected: Bool) -> Run {
-  run(if is_selected { "▸ " } else { "  " }, strong)
 }
 
 fn agenda_panel(desk: Desk) {

@@ -34,6 +34,10 @@ pub fn run(text: Str, style: Style = Style {}) -> Run { Run { text, style } }
 
 pub fn letter(motion: Motion) -> Run { run(motion.letter, for_motion(motion)) }
 
+pub fn marker(is_selected: Bool) -> Run {
+  run(if is_selected { "▸ " } else { "  " }, strong)
+}
+
 // A ranking in three cells to a motion, with one of them highlighted and its rival bracketed.
 pub fn ranking(order: [Motion], highlighted: Motion, rival: Motion?) -> List<Run> {
   order.map(motion => {
@@ -63,3 +67,5 @@ pub fn header(title: Str, take status: List<Run>) {
 pub fn key_bar(keys: [(Str, Str)]) {
   cell(keys.flat_map(((key, action)) => [run(" {key}", strong), run(" {action} ", muted)]), :auto)
 }
+
+pub fn is_go_on_pressed() -> Bool { ui.is_pressed(:char(' ')) or ui.is_pressed(:enter) }
