@@ -5,7 +5,7 @@ import ./desk { Desk }
 import ./disputes
 import ./term { Term }
 
-pub type Screen = desk(Desk) | chamber(Chamber)
+pub type Screen = desk(Desk) | chamber(Chamber) | outcome(Chamber) | review
 
 pub type App {
   pub readonly term: Term,
@@ -20,7 +20,7 @@ pub fn App.new(seed: u32) -> App {
 }
 
 fn next_screen(term: Term) -> Screen {
-  sitting = term.open_meeting() else panic("a term has a first meeting")
+  sitting = term.open_meeting() else return :review
   :desk(Desk.new(disputes.for_meeting(term.seed, term.records.size), sitting))
 }
 
@@ -31,4 +31,27 @@ pub fn App.title(self) -> Text {
 pub fn App.bang_gavel(edit self) {
   :desk(desk) = @screen else return
   @screen = :chamber(Chamber.new(desk.dispute, @term.bang_gavel(desk.sitting)))
+}
+
+pub fn App.show_outcome(edit self) {
+  if @screen is :chamber(chamber) { @screen = :outcome(chamber) }
+}
+
+pub fn App.show_roll_calls(edit self) {
+  if @screen is :outcome(chamber) { @screen = :chamber(chamber) }
+}
+
+// Opens the next meeting, or else the review of the term.
+pub fn App.adjourn(edit self) {
+  @screen = next_screen(@term)
+  if @screen is :desk(_) { @index = @term.records.size }
+}
+
+pub fn App.read_minutes(edit self, index: Size) {
+  require index < @term.records.size
+
+  var chamber = Chamber.new(disputes.for_meeting(@term.seed, index), @term.records[index])
+  chamber.hear_everything()
+  @index = index
+  @screen = :chamber(chamber)
 }

@@ -28,6 +28,8 @@ pub fn Chamber.hear_vote(edit self) {
   if not @is_decided(@position) { @heard += 1 }
 }
 
+pub fn Chamber.hear_everything(edit self) { @heard = @record.minutes.roll_calls.size * seats }
+
 // Hurries this roll call to its end, or starts the next. Returns false if there's no more to see.
 pub fn Chamber.go_on(edit self) -> Bool {
   if not @is_decided(@position) {

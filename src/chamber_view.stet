@@ -23,7 +23,7 @@ pub fn show(edit chamber: Chamber, title: Str) -> Bool {
   look.key_bar([("Space", if is_decided { "go on" } else { "hurry" }), ("←", "look back")])
 
   if not is_decided and ui.every("vote {chamber.position}", time_per_vote) { chamber.hear_vote() }
-  if ui.is_pressed(:left) or ui.is_pressed(:char('h')) { chamber.go_back() }
+  if look.is_back_pressed() { chamber.go_back() }
   goes_on = look.is_go_on_pressed() or ui.is_pressed(:right) or ui.is_pressed(:char('l'))
   goes_on and not chamber.go_on()
 }

@@ -53,9 +53,7 @@ fn handle_keys(edit desk: Desk) {
   if ui.is_pressed(:char('p')) { desk.toggle_deal() }
   if ui.is_pressed(:char('r')) { desk.start_over() }
   if ui.is_pressed(:tab) { desk.select_next_seat() }
-  for seat in 0..seats {
-    if ui.is_pressed(:char(Char(u8('1' + seat)))) { desk.select_seat(seat) }
-  }
+  if look.pressed_number(seats) is some(seat) { desk.select_seat(seat) }
 }
 
 fn agenda_panel(desk: Desk) {
@@ -123,7 +121,9 @@ fn expectation(
   if position == 0 { return [run("takes the floor first", muted)] }
   [holder] = standing[position - 1] else {
     if standing[position] is [winner] { return [letter(winner), run(" wins either way")] }
-    return [run("{standing[position].map(each => each.letter).join("/")} may survive", wary)]
+    letters = standing[position].map(each => each.letter)
+    names = if letters.size <= 4 { letters.join("/") } else { "any of {letters.size}" }
+    return [run("{names} may survive", wary)]
   }
 
   count = forecast.count(stances, deals, holder, motion)

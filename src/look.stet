@@ -69,3 +69,15 @@ pub fn key_bar(keys: [(Str, Str)]) {
 }
 
 pub fn is_go_on_pressed() -> Bool { ui.is_pressed(:char(' ')) or ui.is_pressed(:enter) }
+
+pub fn is_back_pressed() -> Bool { ui.is_pressed(:left) or ui.is_pressed(:char('h')) }
+
+// Which of the number keys from 1 to `count` was pressed, counting from 0.
+pub fn pressed_number(count: Size) -> Size? {
+  var pressed: Size? = none
+  for index, digit in "123456789"[..count].char_list() {
+    if ui.is_pressed(:char(digit)) { pressed = index }
+  }
+
+  pressed
+}

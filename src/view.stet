@@ -3,6 +3,10 @@ import extra/term_ui as ui
 import ./app { App }
 import ./chamber_view
 import ./desk_view
+import ./look
+import ./outcome_view
+import ./review_view
+import ./term
 
 // This runs again after every key or timer, so the state changes only inside a handler.
 pub fn show(edit app: App) {
@@ -12,7 +16,17 @@ pub fn show(edit app: App) {
       desk_view.show(edit desk, title)
       if ui.is_pressed(:char('g')) { app.bang_gavel() }
     }
-    :chamber(chamber) => _ = chamber_view.show(edit chamber, title)
+    :chamber(chamber) => if chamber_view.show(edit chamber, title) { app.show_outcome() }
+    :outcome(chamber) => {
+      outcome_view.show(chamber.dispute, chamber.record, title)
+      if look.is_back_pressed() { app.show_roll_calls() }
+      if look.is_go_on_pressed() { app.adjourn() }
+    }
+    :review => {
+      review_view.show(app.term)
+      if look.pressed_number(app.term.records.size) is some(index) { app.read_minutes(index) }
+      if ui.is_pressed(:char('n')) { app = App.new(term.random_seed()) }
+    }
   }
 
   if ui.is_pressed(:char('q')) { ui.quit() }

@@ -1,0 +1,94 @@
+// The screen after a meeting: what was adopted, who's pleased or aggrieved, and the score.
+import extra/term_ui as ui
+import extra/tui { Run }
+import ./disputes { Dispute }
+import ./ledger { starting_favors }
+import ./look { bad, good, letter, muted, run, strong, wary }
+import ./meeting { Plan }
+import ./members { Seat, seats }
+import ./term { Record, points_for_breaking_a_promise, points_for_carrying }
+import ./voices
+
+pub fn show(dispute: Dispute, record: Record, title: Str) {
+  look.header(title, [run("Favors ")] + look.tokens(record.ledger.favors, starting_favors))
+  result_panel(dispute, record)
+  ui.panel("In the corridor", height: :fill, padding: (1, 0), () => {
+    if record.count(:unchanged) == seats {
+      ui.text("Nobody is waiting for you. You owe nothing.", style: muted)
+    }
+
+    for seat in 0..seats { reaction(record, seat) }
+  })
+
+  if not record.is_carried() or record.count(:promise_broken) > 0 {
+    ui.panel("It comes to you in the bath", padding: (1, 0), () => {
+      ui.styled_text(advice(record.puzzle.solution))
+    })
+  }
+
+  look.key_bar([("Space", "go on"), ("←", "roll calls")])
+}
+
+fn result_panel(dispute: Dispute, record: Record) {
+  adopted = record.minutes.adopted
+  (title, style, epilogue) = if record.is_carried() {
+    ("Carried!", good, dispute.if_carried)
+  } else {
+    ("Defeated", bad, dispute.if_lost)
+  }
+
+  ui.panel(title, padding: (1, 1), border_style: style, () => {
+    ui.styled_text([run("Resolved: "), letter(adopted), run(" {dispute.title(adopted)}", strong)])
+    ui.text(epilogue)
+    ui.text(scoring(record), style: muted)
+  })
+}
+
+fn scoring(record: Record) -> Text {
+  var parts = List<Text>()
+  if record.is_carried() { parts.push("{points_for_carrying} for carrying") }
+  if record.is_carried() and record.spare > 0 {
+    parts.push("{record.spare} for what you didn't use")
+  }
+
+  broken = record.count(:promise_broken)
+  if broken > 0 {
+    parts.push("{broken * points_for_breaking_a_promise} for your broken word")
+  }
+
+  if parts.is_empty() { "No points." } else { "Points: {parts.join(", ")}." }
+}
+
+fn reaction(record: Record, seat: Seat) {
+  member = members.at(seat)
+  voice = voices.of(member)
+  favorite = record.puzzle.meeting.favorite(seat).letter
+  (news, style, remark) = match record.changes[seat] {
+    :unchanged => return
+    :promise_made => ("expects your support at the next meeting.", wary, "")
+    :promise_kept =>
+      ("saw {favorite} win a roll call, and returns your favors.", good, voice.when_repaid)
+    :grudge_forgiven =>
+      ("saw {favorite} win a roll call, and forgives you.", good, voice.when_repaid)
+    :promise_broken =>
+      ("was promised a win for {favorite}, and now holds a grudge.", bad, voice.when_betrayed)
+    :grudge_continued => ("saw no win for {favorite}, and still holds a grudge.", bad, "")
+  }
+
+  ui.styled_text([run(member.title, strong), run(" {news}", style)])
+  if not remark.is_empty() { ui.text("  “{remark}”") }
+}
+
+fn advice(solution: Plan) -> List<Run> {
+  var runs: List<Run> = [run("You could have won, with a clear conscience, by calling")]
+  for motion in solution.agenda { runs += [run(" "), letter(motion)] }
+
+  var joiner = " with"
+  for seat in 0..seats {
+    backed = solution.deals[seat] else continue
+    runs += [run("{joiner} {members.at(seat).title} backing "), letter(backed)]
+    joiner = " and"
+  }
+
+  runs + [run(".")]
+}

@@ -1,0 +1,89 @@
+// These tests play whole terms by key, on the smallest screen.
+import ./desk { Desk }
+import ./members { seats }
+
+type Player { app: App, session: ui.Session = ui.Session.new((80, 24)) }
+
+// Returns the screen's text, with each run of spaces shortened to one.
+fn Player.press(edit self, keys: Str) -> Text {
+  @session.send_keys(keys, uses_alt: false)
+  frame = @session.render((edit provider) => with ui.View = edit provider { show(edit @app) })
+  screen = frame.text()
+
+  // A line that's cut short ends in an ellipsis.
+  expect not screen
+    .replace("… and won't say", "")
+    .replace("roll…", "")
+    .replace("but…", "")
+    .contains("…")
+  screen.words().list().join(" ")
+}
+
+fn Player.desk(self) -> Desk {
+  :desk(desk) = @app.screen else panic("the gavel has fallen")
+  desk
+}
+
+fn Player.select(edit self, position: Int?) {
+  _ = @press("k".repeat(7) + "j".repeat(position else panic("it isn't on the agenda")))
+}
+
+fn Player.enter_solution(edit self) {
+  solution = @desk().sitting.puzzle.solution
+  while not solution.agenda.all(motion => @desk().sitting.plan.agenda.has(motion)) {
+    _ = @press("d")
+  }
+
+  for motion in solution.agenda {
+    @select(@desk().sitting.plan.agenda.find(motion))
+    _ = @press("l".repeat(7))
+  }
+
+  for seat in 0..seats {
+    backed = solution.deals[seat] else continue
+    @select(solution.agenda.find(backed))
+    _ = @press("{seat + 1}sp")
+  }
+}
+
+// Returns the outcome's screen.
+fn Player.sit_through_votes(edit self) -> Text {
+  var screen = @press("g")
+  while @app.screen is :chamber(_) { screen = @press(" ") }
+  screen
+}
+
+test "a term can be won from the keyboard" {
+  var player = Player { app: App.new(each(1, 2, 3)) }, screen = ""
+  for number in 1..=6 {
+    expect player.press("").contains("Meeting {number} of 6")
+    player.enter_solution()
+    outcome = player.sit_through_votes()
+    expect outcome.contains("Carried!") and not outcome.contains("grudge")
+    screen = player.press(" ")
+  }
+
+  expect screen.contains("You carried 6 of 6 proposals")
+}
+
+test "a defeat shows a way that would have won" {
+  var player = Player { app: App.new(1) }
+  order = player.desk().sitting.puzzle.solution.agenda.map(motion => motion.letter).join(" ")
+  outcome = player.sit_through_votes()
+  expect outcome.contains("Defeated") and outcome.contains("by calling {order}.")
+  expect player.press("h").contains("Roll call 3 of 3")
+}
+
+test "after the term, its minutes can be read and another begun" {
+  var player = Player { app: App.new(1) }
+  for _ in 0..6 {
+    _ = player.sit_through_votes()
+    _ = player.press(" ")
+  }
+
+  expect player.press("").contains("You carried 0 of 6 proposals, for 0 points.")
+  screen = player.press("2")
+  expect screen.contains("Meeting 2 of 6") and screen.count("For ") == seats
+  expect player.press("     ").contains("The minute book") and player.app.term.records.size == 6
+  expect player.press("n").contains("Meeting 1 of 6") and player.app.term.records.is_empty()
+}
