@@ -7,16 +7,20 @@ import ./term { Term }
 
 pub type Screen = desk(Desk) | chamber(Chamber) | outcome(Chamber) | review
 
+pub type Dialog = help | briefing | confirm_quit
+
 pub type App {
   pub readonly term: Term,
   // Which meeting is on the screen, counting from 0.
   pub readonly index: Size,
   pub screen: Screen,
+  // The last is the one that's showing.
+  pub dialogs: List<Dialog>,
 }
 
 pub fn App.new(seed: u32) -> App {
   term = Term.new(seed)
-  App { index: 0, screen: next_screen(term), term }
+  App { index: 0, screen: next_screen(term), term, dialogs: [:briefing] }
 }
 
 fn next_screen(term: Term) -> Screen {
@@ -44,7 +48,10 @@ pub fn App.show_roll_calls(edit self) {
 // Opens the next meeting, or else the review of the term.
 pub fn App.adjourn(edit self) {
   @screen = next_screen(@term)
-  if @screen is :desk(_) { @index = @term.records.size }
+  if @screen is :desk(_) {
+    @index = @term.records.size
+    @dialogs.push(:briefing)
+  }
 }
 
 pub fn App.read_minutes(edit self, index: Size) {
@@ -55,3 +62,6 @@ pub fn App.read_minutes(edit self, index: Size) {
   @index = index
   @screen = :chamber(chamber)
 }
+
+// Once the term is over, quitting loses nothing.
+pub fn App.is_finished(self) -> Bool { @term.records.size == Round.all.size }

@@ -5,18 +5,18 @@ import ./sitting { Refusal, Sitting }
 import ./voices
 import ./voting { Motion }
 
+const opening_advice = "As it stands, this agenda loses. See what ★ would beat, and find a way for that to be left standing when ★ is called."
+
 pub type Desk {
   pub readonly dispute: Dispute,
   pub readonly sitting: Sitting,
   // A position on the agenda.
   pub readonly item: Size = 0,
   pub readonly seat: Seat = 0,
-  pub readonly notice: Text,
+  pub readonly notice: Text = opening_advice,
 }
 
-pub fn Desk.new(take dispute: Dispute, take sitting: Sitting) -> Desk {
-  Desk { notice: dispute.story, dispute, sitting }
-}
+pub fn Desk.new(take dispute: Dispute, take sitting: Sitting) -> Desk { Desk { dispute, sitting } }
 
 pub fn Desk.motion(self) -> Motion { @sitting.plan.agenda[@item] }
 

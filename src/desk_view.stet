@@ -15,9 +15,10 @@ const keys: List<(Str, Str)> = [
   ("←→", "move"),
   ("d", "decoy"),
   ("1-7", "member"),
-  ("s", "sound out"),
+  ("s", "sound"),
   ("p", "promise"),
   ("g", "gavel"),
+  ("?", "help"),
 ]
 
 table verdict(outlook: Outlook) -> Str {

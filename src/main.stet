@@ -38,6 +38,7 @@ fn run_on_screen(edit app: App) -> ui.Ending {
 fn main() -> u8 {
   options = cli.read<Options>("committee") catch e { return cli.report(e) }
   var app = App.new(options.seed else term.random_seed())
+  app.dialogs.push(:help)
   ending = run_on_screen(edit app) catch e {
     return io.report(1, "committee: can't use the terminal: {e}")
   }

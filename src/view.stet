@@ -3,6 +3,7 @@ import extra/term_ui as ui
 import ./app { App }
 import ./chamber_view
 import ./desk_view
+import ./dialogs
 import ./look
 import ./outcome_view
 import ./review_view
@@ -10,6 +11,38 @@ import ./term
 
 // This runs again after every key or timer, so the state changes only inside a handler.
 pub fn show(edit app: App) {
+  show_screen(edit app)
+  if ui.is_pressed(:char('?')) { app.dialogs.push(:help) }
+  show_dialog(edit app)
+
+  // An open dialog would keep this key to itself.
+  ui.intercept_keys(event => {
+    if event is not :key(:char('q'), :plain) { return false }
+    quit(edit app)
+    true
+  })
+}
+
+fn quit(edit app: App) {
+  if app.is_finished() or app.dialogs.has(:confirm_quit) {
+    ui.quit()
+  } else {
+    app.dialogs.push(:confirm_quit)
+  }
+}
+
+fn show_dialog(edit app: App) {
+  dialog = app.dialogs.last() else return
+  is_closed = match dialog {
+    :help => dialogs.help()
+    :briefing => app.screen is :desk(desk) and dialogs.briefing(desk)
+    :confirm_quit => dialogs.confirm_quit()
+  }
+
+  if is_closed { _ = app.dialogs.pop() }
+}
+
+fn show_screen(edit app: App) {
   title = app.title()
   match edit app.screen {
     :desk(desk) => {
@@ -28,6 +61,4 @@ pub fn show(edit app: App) {
       if ui.is_pressed(:char('n')) { app = App.new(term.random_seed()) }
     }
   }
-
-  if ui.is_pressed(:char('q')) { ui.quit() }
 }

@@ -56,7 +56,8 @@ fn Player.sit_through_votes(edit self) -> Text {
 test "a term can be won from the keyboard" {
   var player = Player { app: App.new(each(1, 2, 3)) }, screen = ""
   for number in 1..=6 {
-    expect player.press("").contains("Meeting {number} of 6")
+    expect player.press("").contains("You propose:")
+    expect player.press(" ").contains("Meeting {number} of 6")
     player.enter_solution()
     outcome = player.sit_through_votes()
     expect outcome.contains("Carried!") and not outcome.contains("grudge")
@@ -68,6 +69,7 @@ test "a term can be won from the keyboard" {
 
 test "a defeat shows a way that would have won" {
   var player = Player { app: App.new(1) }
+  _ = player.press(" ")
   order = player.desk().sitting.puzzle.solution.agenda.map(motion => motion.letter).join(" ")
   outcome = player.sit_through_votes()
   expect outcome.contains("Defeated") and outcome.contains("by calling {order}.")
@@ -77,6 +79,7 @@ test "a defeat shows a way that would have won" {
 test "after the term, its minutes can be read and another begun" {
   var player = Player { app: App.new(1) }
   for _ in 0..6 {
+    _ = player.press(" ")
     _ = player.sit_through_votes()
     _ = player.press(" ")
   }
@@ -86,4 +89,37 @@ test "after the term, its minutes can be read and another begun" {
   expect screen.contains("Meeting 2 of 6") and screen.count("For ") == seats
   expect player.press("     ").contains("The minute book") and player.app.term.records.size == 6
   expect player.press("n").contains("Meeting 1 of 6") and player.app.term.records.is_empty()
+}
+
+test "the help fits the screen, and keys don't reach the desk behind it" {
+  var player = Player { app: App.new(1) }
+  screen = player.press(" ?g")
+  expect screen.contains("Hardly anyone") and screen.contains("take the chair")
+  expect not player.press("?").contains("Hardly anyone") and player.app.screen is :desk(_)
+}
+
+test "quitting in the middle of a term asks first" {
+  var player = Player { app: App.new(1) }
+  expect player.press(" q").contains("Resign the chair?")
+  expect not player.press("n").contains("Resign") and not player.session.has_quit()
+  _ = player.press("qy")
+  expect player.session.has_quit()
+}
+
+test "q works while the help or a briefing is open" {
+  var player = Player { app: App.new(1) }
+  expect player.press(each("q", " ?q")).contains("Resign the chair?")
+}
+
+test "a briefing says who has come to collect" {
+  var player = Player { app: App.new(1) }
+  _ = player.press(" 1sp")
+  expect player.sit_through_votes().contains("Mr. Pruitt expects your support")
+  expect player.press(" ").contains("Mr. Pruitt has your promise")
+}
+
+test "no keys make it panic or cut a line short" (seed: u32, choices: List<u8>) {
+  var player = Player { app: App.new(seed) }
+  keys = "jjkhlld1234567sspppr?g      "
+  for choice in choices.first_items(60) { _ = player.press("{Char(keys[choice % keys.size])}") }
 }
