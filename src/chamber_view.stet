@@ -1,7 +1,7 @@
 // The screen for the roll calls, which gives the reason for every vote.
 import extra/term_ui as ui
 import ./chamber { Chamber }
-import ./look { cell, letter, muted, run, strong, wary }
+import ./look { Room, cell, letter, muted, run, strong, wary }
 import ./members { Seat, seats }
 import ./voting { Motion, RollCall, no_deals }
 
@@ -10,14 +10,14 @@ const time_per_vote = 450ms
 const ordinals: List<Text> = ["1st", "2nd", "3rd", "4th", "5th", "6th", "7th", "8th"]
 
 // Returns true when the player goes on from the last roll call.
-pub fn show(edit chamber: Chamber, title: Str) -> Bool {
+pub fn show(edit chamber: Chamber, title: Str, room: Room) -> Bool {
   calls = chamber.record.minutes.roll_calls.size
   look.header(title, [run("Roll call {chamber.position + 1} of {calls}")])
-  ladder(chamber)
-  roll(chamber)
+  ladder(chamber, room)
+  roll(chamber, room)
   is_decided = chamber.is_decided(chamber.position)
-  ui.column(height: :fill, padding: (1, 0), () => {
-    ui.text(if is_decided { summary(chamber) } else { "The clerk calls the roll…" })
+  ui.column(height: :fixed(2), padding: (1, 0), () => {
+    ui.text(if is_decided { summary(chamber) } else { "The clerk calls the roll." })
   })
 
   look.key_bar([("Space", if is_decided { "go on" } else { "hurry" }), ("←", "look back")])
@@ -29,8 +29,8 @@ pub fn show(edit chamber: Chamber, title: Str) -> Bool {
 }
 
 // The roll calls so far, and the challengers still to come.
-fn ladder(chamber: Chamber) {
-  ui.panel("Minutes", padding: (1, 0), () => {
+fn ladder(chamber: Chamber, room: Room) {
+  ui.panel("Minutes", gap: room.gap, padding: (1, 0), () => {
     for position, call in chamber.record.minutes.roll_calls {
       is_holder_known = position == 0 or chamber.is_decided(position - 1)
       holder = if is_holder_known { letter(call.holder) } else { run("?", muted) }
@@ -61,9 +61,9 @@ fn tally(call: RollCall) -> Text {
   "{call.votes_for(call.winner)}–{call.votes_for(call.loser())}"
 }
 
-fn roll(chamber: Chamber) {
+fn roll(chamber: Chamber, room: Room) {
   call = chamber.call()
-  ui.panel("Roll call", padding: (1, 0), () => {
+  ui.panel("Roll call", height: :fill, gap: room.gap, padding: (1, 0), () => {
     for side in [call.holder, call.challenger] {
       votes = call.votes[..chamber.answered()].count(vote => vote.choice == side)
       ui.row(() => {

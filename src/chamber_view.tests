@@ -14,7 +14,7 @@ fn circle_chamber() -> Chamber {
 // Returns the screen's text, with each run of spaces shortened to one.
 fn render(edit session: ui.Session, edit chamber: Chamber) -> Text {
   frame = session.render((edit provider) => with ui.View = edit provider {
-    _ = show(edit chamber, "Test")
+    _ = show(edit chamber, "Test", Room {})
   })
 
   frame.text().words().list().join(" ")

@@ -5,7 +5,7 @@ import ./sitting { Refusal, Sitting }
 import ./voices
 import ./voting { Motion }
 
-const opening_advice = "As it stands, this agenda loses. See what ★ would beat, and find a way for that to be left standing when ★ is called."
+const opening_advice = "The agenda that you were dealt loses. See what ★ would beat, and find a way for that to be left standing when ★ is called."
 
 pub type Desk {
   pub readonly dispute: Dispute,

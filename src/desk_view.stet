@@ -5,9 +5,10 @@ import extra/tui { Run, Style }
 import ./desk { Desk }
 import ./forecast { Outlook, Stances }
 import ./ledger { starting_favors }
-import ./look { bad, cell, good, letter, marker, muted, run, wary }
+import ./look { Room, bad, cell, good, letter, marker, muted, run, wary }
 import ./meeting { soundings }
 import ./members { Seat, majority, seats }
+import ./voices
 import ./voting { Deals, Motion }
 
 const keys: List<(Str, Str)> = [
@@ -27,7 +28,7 @@ table verdict(outlook: Outlook) -> Str {
   :hopeless => "your proposal will fail"
 }
 
-pub fn show(edit desk: Desk, title: Str) {
+pub fn show(edit desk: Desk, title: Str, room: Room) {
   sitting = desk.sitting
   look.header(
     title,
@@ -37,9 +38,16 @@ pub fn show(edit desk: Desk, title: Str) {
       + look.tokens(sitting.soundings_left, soundings),
   )
 
-  agenda_panel(desk)
-  members_panel(desk)
-  ui.column(height: :fill, padding: (1, 0), () => ui.text(desk.notice))
+  ui.row(height: :fill, () => {
+    ui.column(width: :fill, () => {
+      agenda_panel(desk, room)
+      members_panel(desk, room)
+    })
+
+    if room.has_sidebar { sidebar(desk) }
+  })
+
+  ui.column(height: :fixed(2), padding: (1, 0), () => ui.text(desk.notice))
   look.key_bar(keys)
   handle_keys(edit desk)
 }
@@ -57,7 +65,7 @@ fn handle_keys(edit desk: Desk) {
   if look.pressed_number(seats) is some(seat) { desk.select_seat(seat) }
 }
 
-fn agenda_panel(desk: Desk) {
+fn agenda_panel(desk: Desk, room: Room) {
   plan = desk.sitting.plan
   stances = desk.sitting.stances()
   outlook = forecast.adoption(stances, plan.deals, plan.agenda)
@@ -65,32 +73,40 @@ fn agenda_panel(desk: Desk) {
   in_play = Motion.all.filter(motion => motion.is_decoy or plan.agenda.has(motion))
 
   title = "Agenda: {verdict(outlook)}"
-  ui.panel(title, padding: (1, 0), border_style: look.for_outlook(outlook), () => {
-    agenda_row(
-      [run("    Called in this order", muted)],
-      [run("Would beat", muted)],
-      [run("The clerk expects", muted)],
-    )
-
-    for position, motion in plan.agenda {
-      is_selected = position == desk.item
-      style = if motion is :proposal { look.for_motion(motion) } else { Style {} }
-      name = run(desk.dispute.title(motion), Style { ..style, reverse: is_selected })
+  border = look.for_outlook(outlook)
+  ui.panel(
+    title,
+    height: :weighted(11),
+    gap: room.gap,
+    padding: (1, 0),
+    border_style: border,
+    () => {
       agenda_row(
-        [marker(is_selected), letter(motion), run(" "), name],
-        victims(stances, plan.deals, motion, in_play),
-        expectation(stances, plan.deals, standing, position, motion),
+        [run("    Called in this order", muted)],
+        [run("Would beat", muted)],
+        [run("The clerk expects", muted)],
       )
-    }
 
-    for decoy in in_play.filter(motion => not plan.agenda.has(motion)) {
-      agenda_row(
-        [marker(false), letter(decoy), run(" {desk.dispute.title(decoy)}", muted)],
-        victims(stances, plan.deals, decoy, in_play),
-        [run("decoy, in your drawer", muted)],
-      )
-    }
-  })
+      for position, motion in plan.agenda {
+        is_selected = position == desk.item
+        style = if motion is :proposal { look.for_motion(motion) } else { Style {} }
+        name = run(desk.dispute.title(motion), Style { ..style, reverse: is_selected })
+        agenda_row(
+          [marker(is_selected), letter(motion), run(" "), name],
+          victims(stances, plan.deals, motion, in_play),
+          expectation(stances, plan.deals, standing, position, motion),
+        )
+      }
+
+      for decoy in in_play.filter(motion => not plan.agenda.has(motion)) {
+        agenda_row(
+          [marker(false), letter(decoy), run(" {desk.dispute.title(decoy)}", muted)],
+          victims(stances, plan.deals, decoy, in_play),
+          [run("decoy, in your drawer", muted)],
+        )
+      }
+    },
+  )
 }
 
 fn agenda_row(take name: List<Run>, take beats: List<Run>, take expected: List<Run>) {
@@ -153,17 +169,18 @@ fn first_rival(desk: Desk, stances: Stances) -> Motion? {
   holder
 }
 
-fn members_panel(desk: Desk) {
+fn members_panel(desk: Desk, room: Room) {
   stances = desk.sitting.stances()
   rival = first_rival(desk, stances)
-  ui.panel("Members and their rankings, best first", padding: (1, 0), () => {
+  title = "Members and their rankings, best first"
+  ui.panel(title, height: :weighted(9), gap: room.gap, padding: (1, 0), () => {
     for seat in 0..seats {
       is_selected = seat == desk.seat
       name = run(members.at(seat).title, Style { reverse: is_selected })
       ranking = match stances[seat] {
         :known(order) => look.ranking(order, desk.motion(), rival)
         :favors(favorite) => {
-          look.ranking([favorite], desk.motion(), rival) + [run(" … and won't say", muted)]
+          look.ranking([favorite], desk.motion(), rival) + [run(" and won't say more", muted)]
         }
       }
 
@@ -204,4 +221,29 @@ table debt_mark(outlook: Outlook) -> Str {
   :sure     => "✓ met"
   :in_doubt => "? unsure"
   :hopeless => "✗ unmet"
+}
+
+// The story so far, and the selected member's ranking in words.
+fn sidebar(desk: Desk) {
+  member = members.at(desk.seat)
+  ui.column(width: :fixed(40), () => {
+    ui.panel(desk.dispute.name, padding: (1, 0), () => ui.text(desk.dispute.story))
+    ui.panel(member.title, height: :fill, padding: (1, 0), () => {
+      ui.text(voices.of(member).portrait)
+      ui.label("")
+      (known, is_whole) = match desk.sitting.stances()[desk.seat] {
+        :known(order) => (order, true)
+        :favors(favorite) => (List.filled(1, favorite), false)
+      }
+
+      for index, motion in known {
+        cell(
+          [run("{index + 1}. ", muted), letter(motion), run(" {desk.dispute.title(motion)}")],
+          :auto,
+        )
+      }
+
+      if not is_whole { ui.label("Sound them out (s) for the rest.", style: muted) }
+    })
+  })
 }

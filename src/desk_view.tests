@@ -14,10 +14,12 @@ fn circle_desk(ledger: Ledger = Ledger.new()) -> Desk {
   Desk.new(disputes.for_meeting(0, 0), Sitting.new(circle_puzzle(ledger)))
 }
 
-fn frame_after(edit desk: Desk, keys: Str) -> Frame {
-  var session = ui.Session.new((80, 24))
+fn frame_after(edit desk: Desk, keys: Str, size: (Int, Int) = (80, 24)) -> Frame {
+  var session = ui.Session.new(size)
   session.send_keys(keys)
-  session.render((edit provider) => with ui.View = edit provider { show(edit desk, "Test") })
+  session.render((edit provider) => with ui.View = edit provider {
+    show(edit desk, "Test", look.room(size.0, size.1))
+  })
 }
 
 // Returns the screen's text, with each run of spaces shortened to one.
@@ -29,7 +31,7 @@ test "the screen shows the rankings that are known, and only the favorite of the
   var desk = circle_desk()
   screen = type_keys(edit desk, "")
   expect screen.contains("4 Major Haddock B ★ C (A) X Y Asks 2 favors")
-  expect screen.contains("1 Mr. Pruitt (A) … and won't say Asks 1 favor ")
+  expect screen.contains("1 Mr. Pruitt (A) and won't say more Asks 1 favor ")
   expect screen.contains("A beats ★ 6–1") and screen.contains("your proposal will fail")
 }
 
@@ -100,7 +102,15 @@ fn reshuffled_desk(edit rng: random.Rng) -> Desk {
 test "nothing on the screen depends on a hidden ranking" (seed: u32) {
   var rng = random.new(seed), desk = circle_desk(), other = reshuffled_desk(edit rng)
 
+  size = each((80, 24), (120, 40))
+
   // Dr. Okafor stays hidden, since both soundings are used first.
   keys = "1s2s" + List.filled_by(30, _ => "{Char("jkhldp3p45s"[rng.below(11)])}").join("")
-  expect frame_after(edit desk, keys).runs() == frame_after(edit other, keys).runs()
+  expect frame_after(edit desk, keys, size).runs() == frame_after(edit other, keys, size).runs()
+}
+
+test "a wide screen spells out the selected member's ranking" {
+  var desk = circle_desk()
+  screen = frame_after(edit desk, "4", (120, 24)).text()
+  expect screen.contains("2. ★ {desk.dispute.title(:proposal)}")
 }

@@ -1,7 +1,7 @@
 // The boxes that open over a screen. Each returns true when the player closes it.
 import extra/term_ui as ui
 import ./desk { Desk }
-import ./look { bad, cell, letter, muted, run, strong, wary }
+import ./look { bad, cell, run, strong, wary }
 import ./members { seats }
 
 const rules = """
@@ -27,7 +27,7 @@ fn is_closed() -> Bool { look.is_go_on_pressed() or ui.is_pressed(:escape) }
 
 pub fn help() -> Bool {
   var closed = false
-  ui.dialog("help", "Chairing the Committee", width: :fixed(78), gap: 1, () => {
+  ui.dialog("help", "Chairing the Committee", width: :fixed(80), gap: 1, () => {
     ui.text(rules)
     ui.column(
       () => for (key, action) in keys {
@@ -57,18 +57,19 @@ pub fn briefing(desk: Desk) -> Bool {
       :auto,
     )
     for seat in 0..seats {
-      (demand, style) = match meeting.ledger.standings[seat] {
-        :square => continue
-        :owed => ("has your promise of a roll call won by", wary)
-        :grudge => ("ranks ★ last, and won't forgive you until a roll call is won by", bad)
+      name = members.at(seat).title
+      favorite = meeting.favorite(seat).letter
+      match meeting.ledger.standings[seat] {
+        :square => {}
+        :owed => ui.text(
+          "You promised {name} that their favorite, {favorite}, would win a roll call today.",
+          style: wary,
+        )
+        :grudge => ui.text(
+          "{name} bears a grudge, and ranks ★ last. To make amends, see that {favorite} wins a roll call.",
+          style: bad,
+        )
       }
-
-      favorite = meeting.favorite(seat)
-      ui.styled_text([
-        run("{members.at(seat).title} {demand} ", style),
-        letter(favorite),
-        run(" {desk.dispute.title(favorite)}."),
-      ])
     }
 
     look.key_bar([("Space", "open the meeting")])

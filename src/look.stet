@@ -28,6 +28,13 @@ pub table for_outlook(outlook: Outlook) -> Style {
   :hopeless => bad
 }
 
+// How a screen spreads out on a large terminal. `gap` is the blank rows between a table's rows.
+pub data Room { gap: Size = 0, has_sidebar: Bool = false }
+
+pub fn room(columns: Int, rows: Int) -> Room {
+  Room { gap: if rows >= 40 { 1 } else { 0 }, has_sidebar: columns >= 120 }
+}
+
 pub fn for_motion(motion: Motion) -> Style { Style { color: color_of(motion), bold: true } }
 
 pub fn run(text: Str, style: Style = Style {}) -> Run { Run { text, style } }

@@ -9,9 +9,21 @@ import ./outcome_view
 import ./review_view
 import ./term
 
+const min_columns = 80
+const min_rows = 24
+
 // This runs again after every key or timer, so the state changes only inside a handler.
 pub fn show(edit app: App) {
-  show_screen(edit app)
+  ui.with_size((columns, rows) => {
+    if columns >= min_columns and rows >= min_rows {
+      show_screen(edit app, look.room(columns, rows))
+    } else {
+      ui.text(
+        "The committee needs a room of at least {min_columns} by {min_rows}. Please enlarge the terminal."
+      )
+    }
+  })
+
   if ui.is_pressed(:char('?')) { app.dialogs.push(:help) }
   show_dialog(edit app)
 
@@ -42,14 +54,14 @@ fn show_dialog(edit app: App) {
   if is_closed { _ = app.dialogs.pop() }
 }
 
-fn show_screen(edit app: App) {
+fn show_screen(edit app: App, room: look.Room) {
   title = app.title()
   match edit app.screen {
     :desk(desk) => {
-      desk_view.show(edit desk, title)
+      desk_view.show(edit desk, title, room)
       if ui.is_pressed(:char('g')) { app.bang_gavel() }
     }
-    :chamber(chamber) => if chamber_view.show(edit chamber, title) { app.show_outcome() }
+    :chamber(chamber) => if chamber_view.show(edit chamber, title, room) { app.show_outcome() }
     :outcome(chamber) => {
       outcome_view.show(chamber.dispute, chamber.record, title)
       if look.is_back_pressed() { app.show_roll_calls() }

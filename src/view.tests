@@ -1,4 +1,4 @@
-// These tests play whole terms by key, on the smallest screen.
+// These tests play whole terms by key, on the smallest screen unless they say otherwise.
 import ./desk { Desk }
 import ./members { seats }
 
@@ -10,12 +10,8 @@ fn Player.press(edit self, keys: Str) -> Text {
   frame = @session.render((edit provider) => with ui.View = edit provider { show(edit @app) })
   screen = frame.text()
 
-  // A line that's cut short ends in an ellipsis.
-  expect not screen
-    .replace("… and won't say", "")
-    .replace("roll…", "")
-    .replace("but…", "")
-    .contains("…")
+  // A line that's cut short ends in an ellipsis, which the game's own text never has.
+  expect not screen.contains("…")
   screen.words().list().join(" ")
 }
 
@@ -55,6 +51,7 @@ fn Player.sit_through_votes(edit self) -> Text {
 
 test "a term can be won from the keyboard" {
   var player = Player { app: App.new(each(1, 2, 3)) }, screen = ""
+  player.session.resize(each((80, 24), (80, 40), (120, 24), (200, 60)))
   for number in 1..=6 {
     expect player.press("").contains("You propose:")
     expect player.press(" ").contains("Meeting {number} of 6")
@@ -115,11 +112,21 @@ test "a briefing says who has come to collect" {
   var player = Player { app: App.new(1) }
   _ = player.press(" 1sp")
   expect player.sit_through_votes().contains("Mr. Pruitt expects your support")
-  expect player.press(" ").contains("Mr. Pruitt has your promise")
+  expect player.press(" ").contains("You promised Mr. Pruitt")
 }
 
 test "no keys make it panic or cut a line short" (seed: u32, choices: List<u8>) {
   var player = Player { app: App.new(seed) }
   keys = "jjkhlld1234567sspppr?g      "
   for choice in choices.first_items(60) { _ = player.press("{Char(keys[choice % keys.size])}") }
+}
+
+test "a screen of any size can be drawn, and the game waits on one that's too small" (
+  columns: u8,
+  rows: u8,
+) {
+  var app = App.new(1), session = ui.Session.new((Int(columns), Int(rows)))
+  session.send_keys(" g")
+  _ = session.render((edit provider) => with ui.View = edit provider { show(edit app) })
+  expect (app.screen is :chamber(_)) == (columns >= 80 and rows >= 24)
 }

@@ -20,7 +20,7 @@ pub fn of(member: Member) -> Voice {
     }
     :bloom => Voice {
       portrait: "She runs the post office, and loves a plot so much that she hardly charges.",
-      when_sounded_out: "Well, I'm not one to talk, but…",
+      when_sounded_out: "Well, I'm not one to talk, but sit down.",
       when_offered_a_deal: "Ooh! Do we need a password?",
       when_repaid: "I've told everyone how discreet you are.",
       when_betrayed: "I do hope your parcels keep arriving.",
