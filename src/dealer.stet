@@ -1,11 +1,10 @@
 // Deals meetings. Rankings are drawn at random until they make a puzzle that's fair and isn't dull.
-import arrays
 import random { Rng }
 import ./ledger { Ledger }
 import ./meeting { Meeting, Plan, soundings }
 import ./members { Seat, majority, seats }
 import ./solver { Means }
-import ./voting { Motion, Ranking, no_deals }
+import ./voting { Motion, Ranking, Rankings, no_deals }
 
 // The meetings of a term. `needs` is the least that it takes to win, if the chair can afford it.
 pub table Round | amendments: Size | private: Size | needs: Means {
@@ -87,9 +86,10 @@ fn draw_meeting(edit rng: Rng, round: Round, ledger: Ledger) -> Meeting {
   var dealt = [Motion.proposal] + rivals
   rng.shuffle(edit dealt)
 
-  rankings = arrays.map(ledger.standings, standing => {
-    draw_ranking(edit rng, rivals, standing is :grudge)
-  })
+  var rankings: Rankings = [dealt; seats]
+  for seat, standing in ledger.standings {
+    rankings[seat] = draw_ranking(edit rng, rivals, standing is :grudge)
+  }
 
   Meeting { dealt, rankings, is_private: nobody, ledger }
 }

@@ -1,12 +1,14 @@
-import arrays
 import random
 import ./fixtures { circle, deals, motions }
 import ./members { Seat }
 import ./voting { no_deals }
 
 fn stances_hiding(rankings: Rankings, hidden: [Seat]) -> Stances {
-  var stances: Stances = arrays.map(rankings, ranking => Stance.known(ranking))
-  for seat in hidden { stances[seat] = :favors(rankings[seat][0]) }
+  var stances: Stances = [:favors(:a); seats]
+  for seat, ranking in rankings {
+    stances[seat] = if hidden.has(seat) { :favors(ranking[0]) } else { :known(ranking) }
+  }
+
   stances
 }
 

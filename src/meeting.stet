@@ -1,5 +1,4 @@
 // One meeting as it was dealt, and the standing orders that say what the chair may do with it.
-import arrays
 import ./forecast { Stance, Stances }
 import ./ledger { Ledger }
 import ./members { Seat, seats }
@@ -77,7 +76,9 @@ pub fn Meeting.is_won_by(self, plan: Plan) -> Bool { @hold(plan).adopted == :pro
 
 // The chair has supported a member if their favorite won a roll call.
 pub fn Meeting.supported(self, minutes: Minutes) -> [Bool; seats] {
-  arrays.map(@rankings, ranking => minutes.has_win_for(ranking[0]))
+  var is_supported = [false; seats]
+  for seat in 0..seats { is_supported[seat] = minutes.has_win_for(@favorite(seat)) }
+  is_supported
 }
 
 // The motions that have to win a roll call for the chair to keep every promise.
