@@ -55,7 +55,19 @@ pub fn Ledger.cost(self, deals: Deals) -> Size? {
   total
 }
 
-pub fn Ledger.can_afford(self, deals: Deals) -> Bool { @cost(deals) is some(n) and n <= @favors }
+pub fn Ledger.can_afford(self, deals: Deals) -> Bool {
+  spec all_will_trade = every seat in 0..seats {
+    deals[seat] is none or (@standings[seat] == :square and members.at(seat).price is not none)
+  }
+
+  spec asked = range_list(0, seats).sum(seat => {
+    if deals[seat] is none { 0 } else { members.at(seat).price else 0 }
+  })
+
+  claim result == (all_will_trade and asked <= @favors)
+
+  @cost(deals) is some(total) and total <= @favors
+}
 
 // Closes the books on a meeting. `supported` says whose favorite won a roll call.
 pub fn Ledger.settle(edit self, deals: Deals, supported: [Bool; seats]) -> [Change; seats] {

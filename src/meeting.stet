@@ -41,6 +41,10 @@ pub fn Meeting.would_back(self, seat: Seat, motion: Motion) -> Bool {
 
 // The chair may reorder what was dealt and add one decoy, but can't drop or repeat anything.
 pub fn Meeting.allows_agenda(self, agenda: [Motion]) -> Bool {
+  claim if result {
+    every motion: Motion { motion.is_decoy or agenda.has(motion) == @dealt.has(motion) }
+  }
+
   agenda.count(item => item.is_decoy) <= 1 and Motion.all.all(motion => {
     motion.is_decoy or agenda.count(item => item == motion) == @dealt.count(item => item == motion)
   })
@@ -57,6 +61,10 @@ fn Meeting.soundings_needed(self, deals: Deals) -> Size {
 }
 
 pub fn Meeting.allows(self, plan: Plan) -> Bool {
+  claim if result {
+    @allows_agenda(plan.agenda) and @ledger.can_afford(plan.deals)
+  }
+
   for seat in 0..seats {
     if plan.deals[seat] is some(backed) {
       if not plan.agenda.has(backed) or not @would_back(seat, backed) { return false }
@@ -72,10 +80,19 @@ pub fn Meeting.hold(self, plan: Plan) -> Minutes {
   voting.hold_votes(@rankings, plan.deals, plan.agenda)
 }
 
-pub fn Meeting.is_won_by(self, plan: Plan) -> Bool { @hold(plan).adopted == :proposal }
+pub fn Meeting.is_won_by(self, plan: Plan) -> Bool {
+  claim result
+    == (voting.survivor(@rankings, plan.deals, plan.agenda, plan.agenda.size - 1) == :proposal)
+
+  @hold(plan).adopted == :proposal
+}
 
 // The chair has supported a member if their favorite won a roll call.
 pub fn Meeting.supported(self, minutes: Minutes) -> [Bool; seats] {
+  claim every seat in 0..seats {
+    result[seat] == any call in minutes.roll_calls { call.winner == @rankings[seat][0] }
+  }
+
   var is_supported = [false; seats]
   for seat in 0..seats { is_supported[seat] = minutes.has_win_for(@favorite(seat)) }
   is_supported

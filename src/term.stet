@@ -65,6 +65,15 @@ pub fn Term.bang_gavel(edit self, sitting: Sitting) -> Record {
     (@ledger().standings[seat] == :owed) == (sitting.plan.deals[seat] is not none)
   }
 
+  // Nobody holds a grudge unless they were waiting for a win for their favorite, and saw none.
+  claim every seat in 0..seats {
+    (@ledger().standings[seat] == :grudge)
+      == (sitting.puzzle.meeting.ledger.standings[seat] != :square
+        and every call in result.minutes.roll_calls {
+          call.winner != sitting.puzzle.meeting.rankings[seat][0]
+        })
+  }
+
   meeting = sitting.meeting()
   minutes = meeting.hold(sitting.plan)
   var ledger = copy meeting.ledger
