@@ -54,6 +54,18 @@ fn check_fair(puzzle: Puzzle, round: Round, ledger: Ledger) {
   winners = model_winners(meeting, plan.agenda, plan.deals)
   expect winners.last() == some(:proposal)
 
+  // Every motion that was dealt would lose to another, and the proposal to all but one at most.
+  defeats = meeting.dealt.map(motion => {
+    (
+      motion,
+      meeting.dealt.count(other => model_winners(meeting, [motion, other], no_deals) != [motion]),
+    )
+  })
+
+  expect defeats.all(
+    ((motion, count)) => count >= if motion is :proposal { round.amendments - 1 } else { 1 }
+  )
+
   var cost = 0
   for seat, ranking in meeting.rankings {
     expect ranking.sorted_by(motion => Int(motion))

@@ -1,6 +1,6 @@
 // Types into the built program, PROGRAM, on a terminal of its own, and checks what it draws.
 //
-// Keep this to starting, a key or two and quitting. Test whole screens with a ui.Session.
+// It sits through a whole random term on the agendas as dealt, all of which should lose.
 import exec
 import net
 import settings
@@ -25,14 +25,27 @@ fn main() {
     input_permit: exec.any_input(),
   }
 
-  // To pass arguments, write "{program} ARG" in place of `program`.
   :started(child) = exec.start(program, options) else panic("it didn't start")
   terminal = Exec.stream(child, :input) else panic("it has no terminal")
   var screen = tui.Pane.new(80, 24, 0)
-  wait_for(terminal, edit screen, "Meeting 1 of 6")
-  terminal.add("  7".bytes)
-  wait_for(terminal, edit screen, "The vicar.")
-  terminal.add("qy".bytes)
+  wait_for(terminal, edit screen, "take the chair")
+  terminal.add(" ".bytes)
+  for meeting in 1..=6 {
+    wait_for(terminal, edit screen, "Meeting {meeting} of 6")
+    wait_for(terminal, edit screen, "open the meeting")
+    terminal.add(" g".bytes)
+
+    // Left alone, the first vote is read out by the timer.
+    wait_for(terminal, edit screen, "ranks it")
+
+    // Going on stops at the outcome, where only Space or Enter leads further.
+    terminal.add("l".repeat(20).bytes)
+    wait_for(terminal, edit screen, "Defeated")
+    terminal.add(" ".bytes)
+  }
+
+  wait_for(terminal, edit screen, "You carried 0 of 6")
+  terminal.add("q".bytes)
 
   // Read to the end, since it can't end while the terminal's buffer is full.
   while tasks.limit_waits(10s, () => terminal.next()) is not none {}
