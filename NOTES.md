@@ -21,3 +21,20 @@
    nothing that I haven't found out.
 6. **My favors add up.** I can't spend a favor that I don't hold. One that I've spent stays with
    that member, as a debt or a grudge, until I've given them my support.
+
+## Other rules
+- Nobody ranks the proposal or a decoy first.
+- A member won't back the motion that they rank last, at any price, and Rev. Amory never trades.
+- A member who has declared only a favorite has to be sounded out before they'll deal.
+- Each member makes one deal at most in a meeting, and none while they're owed support.
+- Swapping or withdrawing a decoy calls off the deals to back it.
+- A deal is paid for even if it changes no vote, and even if the proposal fails.
+- A deal at the last meeting costs its favors, and so their points, but its debt never falls due.
+- Members who are owed support, or hold a grudge, don't hide their rankings.
+- With everything known, the first meeting can be won by reordering. The second and fourth take a
+  decoy or a deal, the third and fifth a deal, and the last two deals. A meeting asks for fewer
+  deals if the chair can't afford that many.
+- Moving the proposal to the end of the dealt agenda, and buying votes for it, is never enough.
+- From the third meeting three members hide their rankings, or two if the dealer finds no such
+  meeting that can be won without guessing.
+- The same seed and the same moves give the same term.
