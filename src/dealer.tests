@@ -124,3 +124,8 @@ test "the check refuses a plan that loses or isn't allowed, and an agenda that w
   expect Puzzle.checked(circle_meeting(), too_dear) is none
   expect Puzzle.checked(Meeting { ..circle_meeting(), dealt: winner.agenda }, winner) is none
 }
+
+test "the check refuses an agenda that's dealt with a motion on it twice" {
+  meeting = Meeting { ..circle_meeting(), dealt: motions("★AABC") }
+  expect Puzzle.checked(meeting, Plan { agenda: motions(each("AABC★", "ABC★")) }) is none
+}

@@ -36,17 +36,26 @@ pub fn Meeting.stances(self, is_hidden: [Bool; seats]) -> Stances {
 
 // No price buys a member's vote for the motion that they rank last.
 pub fn Meeting.would_back(self, seat: Seat, motion: Motion) -> Bool {
+  claim result == (motion != @rankings[seat][@rankings[seat].size - 1])
+
   @rankings[seat].last() != some(motion)
 }
 
 // The chair may reorder what was dealt and add one decoy, but can't drop or repeat anything.
 pub fn Meeting.allows_agenda(self, agenda: [Motion]) -> Bool {
+  spec has_each_once = every motion: Motion {
+    motion.is_decoy or agenda.count_of(motion) == if @dealt.has(motion) { 1 } else { 0 }
+  }
+
+  claim result == (has_each_once and agenda.count(item => item is :x | :y) <= 1)
   claim if result {
     every motion: Motion { motion.is_decoy or agenda.has(motion) == @dealt.has(motion) }
   }
 
+  claim if result { voting.has_no_repeats(agenda) }
+
   agenda.count(item => item.is_decoy) <= 1 and Motion.all.all(motion => {
-    motion.is_decoy or agenda.count(item => item == motion) == @dealt.count(item => item == motion)
+    motion.is_decoy or agenda.count(item => item == motion) == Int(@dealt.has(motion))
   })
 }
 
@@ -60,10 +69,22 @@ fn Meeting.soundings_needed(self, deals: Deals) -> Size {
   needed
 }
 
-pub fn Meeting.allows(self, plan: Plan) -> Bool {
-  claim if result {
-    @allows_agenda(plan.agenda) and @ledger.can_afford(plan.deals)
+// Every deal is for a motion that's on the agenda, and that its member doesn't rank last.
+pub spec fn Meeting.has_backers_for(self, plan: Plan) -> Bool {
+  every seat in 0..seats {
+    if plan.deals[seat] is some(backed) { plan.agenda.has(backed) and @would_back(seat, backed) }
   }
+}
+
+pub fn Meeting.allows(self, plan: Plan) -> Bool {
+  spec private_deals =
+    range_list(0, seats).count(seat => { @is_private[seat] and plan.deals[seat] is not none })
+
+  claim result
+    == (@allows_agenda(plan.agenda)
+      and @ledger.can_afford(plan.deals)
+      and @has_backers_for(plan)
+      and private_deals <= 2)
 
   for seat in 0..seats {
     if plan.deals[seat] is some(backed) {
@@ -100,6 +121,12 @@ pub fn Meeting.supported(self, minutes: Minutes) -> [Bool; seats] {
 
 // The motions that have to win a roll call for the chair to keep every promise.
 pub fn Meeting.promised(self) -> List<Motion> {
+  claim every motion: Motion {
+    result.has(motion) == any seat in 0..seats {
+      @ledger.standings[seat] == :owed and @rankings[seat][0] == motion
+    }
+  }
+
   var motions = List<Motion>()
   for seat in 0..seats {
     if @ledger.standings[seat] is :owed { motions.push_unique(@favorite(seat)) }

@@ -26,6 +26,12 @@ pub const no_deals: Deals = [none; seats]
 // The order in which motions are called.
 pub type Agenda = List<Motion> where it.size > 0
 
+pub spec fn has_no_repeats(agenda: [Motion]) -> Bool {
+  every i in 0..agenda.size {
+    every j in 0..i { agenda[i] != agenda[j] }
+  }
+}
+
 pub type Reason = preference | deal
 pub data Vote { choice: Motion, reason: Reason }
 
