@@ -45,8 +45,16 @@ pub fn Ledger.price(self, seat: Seat) -> Price? {
   if @standings[seat] is :square { members.at(seat).price } else { none }
 }
 
+pub spec fn asking_price(deals: Deals) -> Int {
+  range_list(0, seats).sum(seat => {
+    if deals[seat] is none { 0 } else { members.at(seat).price else 0 }
+  })
+}
+
 // The favors that these deals take, or none if one of them is with a member who won't trade.
 pub fn Ledger.cost(self, deals: Deals) -> Size? {
+  claim if result is some(favors) { favors == asking_price(deals) }
+
   var total: Size = 0
   for seat in 0..seats {
     if deals[seat] is not none { total += try @price(seat) }
@@ -60,11 +68,7 @@ pub fn Ledger.can_afford(self, deals: Deals) -> Bool {
     deals[seat] is none or (@standings[seat] == :square and members.at(seat).price is not none)
   }
 
-  spec asked = range_list(0, seats).sum(seat => {
-    if deals[seat] is none { 0 } else { members.at(seat).price else 0 }
-  })
-
-  claim result == (all_will_trade and asked <= @favors)
+  claim result == (all_will_trade and asking_price(deals) <= @favors)
 
   @cost(deals) is some(total) and total <= @favors
 }

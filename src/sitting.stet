@@ -1,9 +1,10 @@
 // What the chair can do before the gavel falls. Nothing here is final, except a sounding.
 import ./dealer { Puzzle }
 import ./forecast { Stances }
+import ./ledger
 import ./meeting { Meeting, Plan, soundings }
 import ./members { Seat, seats }
-import ./voting { Motion }
+import ./voting { Motion, no_deals }
 
 pub type Sitting {
   pub readonly puzzle: Puzzle,
@@ -17,6 +18,16 @@ pub type Sitting {
   claim @puzzle.meeting.allows_agenda(@plan.agenda)
   // The chair never promises more than the favors in hand.
   claim @puzzle.meeting.ledger.can_afford(@plan.deals)
+  // A deal in force is for a motion on the agenda, which its member doesn't rank last.
+  claim @puzzle.meeting.has_backers_for(@plan)
+  // Only a private member is hidden, and nobody who's hidden has made a deal.
+  claim every seat in 0..seats {
+    if @is_hidden[seat] {
+      @puzzle.meeting.is_private[seat] and @plan.deals[seat] is none
+    }
+  }
+  // Each private ranking that the chair has learned took one of the two soundings.
+  claim @soundings_left + @puzzle.meeting.is_private.count_of(true) - @is_hidden.count_of(true) == 2
 
 pub type Refusal =
   | already_known
@@ -30,6 +41,7 @@ pub type Refusal =
 
 pub fn Sitting.new(take puzzle: Puzzle) -> Sitting {
   claim result.puzzle == puzzle and result.plan == Plan { agenda: puzzle.meeting.dealt }
+  claim result.is_hidden == puzzle.meeting.is_private
 
   plan = Plan { agenda: puzzle.meeting.dealt }
   Sitting { plan, is_hidden: puzzle.meeting.is_private, soundings_left: soundings, puzzle }
@@ -39,19 +51,25 @@ pub fn Sitting.meeting(self) -> read Meeting { @puzzle.meeting }
 
 pub fn Sitting.stances(self) -> Stances {
   claim forecast.are_true_of(result, @puzzle.meeting.rankings)
+  claim every seat in 0..seats { (result[seat] is :favors(_)) == @is_hidden[seat] }
 
   @meeting().stances(@is_hidden)
 }
 
 pub fn Sitting.favors_left(self) -> Int {
   claim result >= 0
+  claim result == @puzzle.meeting.ledger.favors - ledger.asking_price(@plan.deals)
 
-  ledger = @meeting().ledger
-  ledger.favors - (ledger.cost(@plan.deals) else panic("the deals are affordable"))
+  books = @meeting().ledger
+  books.favors - (books.cost(@plan.deals) else panic("the deals are affordable"))
 }
 
 pub fn Sitting.swap(edit self, position: Size, other: Size) {
   require position < @plan.agenda.size and other < @plan.agenda.size
+
+  spec was = old @plan.agenda
+  claim @plan.agenda == was.with_item_at(position, was[other]).with_item_at(other, was[position])
+  claim @plan.deals == old @plan.deals and @is_hidden == old @is_hidden
 
   @plan.agenda.swap(position, other)
 }
@@ -61,6 +79,16 @@ pub fn Sitting.decoy(self) -> Motion? { @plan.agenda.first_where(motion => motio
 // Puts a decoy at the head of the agenda, or none. One that it replaces takes its deals with it.
 pub fn Sitting.set_decoy(edit self, decoy: Motion?) {
   require decoy is none | some(:x) | some(:y)
+
+  // The other motions stay in their order, and keep their backers.
+  spec others = (old @plan.agenda).filter(motion => not motion.is_decoy)
+  claim @plan.agenda == if decoy is some(motion) { [motion] + others } else { others }
+  claim every seat in 0..seats {
+    spec was = (old @plan.deals)[seat]
+    @plan.deals[seat] == if was is some(:x) | some(:y) { none } else { was }
+  }
+
+  claim @is_hidden == old @is_hidden
 
   for seat in 0..seats {
     if @plan.deals[seat] is some(backed) and backed.is_decoy { @call_off(seat) }
@@ -76,6 +104,15 @@ pub fn Sitting.sound_out(edit self, seat: Seat) {
   claim if succeeds {
     not @is_hidden[seat] and @soundings_left == old @soundings_left - 1
   }
+
+  claim if fails { self == old self }
+
+  // It reveals nobody else, and leaves the plan alone.
+  claim every other in 0..seats {
+    other == seat or @is_hidden[other] == (old @is_hidden)[other]
+  }
+
+  claim @plan == old @plan
 
   if not @is_hidden[seat] { fail Refusal.already_known }
   if @soundings_left == 0 { fail Refusal.no_soundings_left }
@@ -101,6 +138,20 @@ pub fn Sitting.bargain(edit self, seat: Seat, position: Size) {
   claim if fails { self == old self }
   claim if succeeds { @plan.deals[seat] == some(@plan.agenda[position]) }
 
+  // It changes no other deal, moves nothing and reveals nobody.
+  claim every other in 0..seats {
+    other == seat or @plan.deals[other] == (old @plan.deals)[other]
+  }
+
+  claim @plan.agenda == old @plan.agenda and @is_hidden == old @is_hidden
+
+  // A member who isn't hidden takes any deal that the standing orders allow.
+  claim succeeds
+    == (not @is_hidden[seat]
+      and @puzzle.meeting.would_back(seat, @plan.agenda[position])
+      and (@puzzle.meeting.ledger.price(seat) is some(price)
+        and ((old @plan.deals)[seat] is not none or price <= (old self).favors_left())))
+
   // This comes first, so that a refusal never gives away part of a hidden ranking.
   if @refusal_to_trade(seat) is some(refusal) { fail refusal }
 
@@ -109,11 +160,41 @@ pub fn Sitting.bargain(edit self, seat: Seat, position: Size) {
 
   var deals = @plan.deals
   deals[seat] = motion
+  prove every other in 0..seats {
+    deals[other] is none or @puzzle.meeting.ledger.price(other) is not none
+  }
+
+  prove ledger.asking_price(deals)
+    == ledger.asking_price(@plan.deals)
+      + if @plan.deals[seat] is none { members.at(seat).price else 0 } else { 0 }
   if not @meeting().ledger.can_afford(deals) { fail Refusal.too_few_favors }
   @plan.deals = deals
 }
 
-pub fn Sitting.call_off(edit self, seat: Seat) { @plan.deals[seat] = none }
+pub fn Sitting.call_off(edit self, seat: Seat) {
+  claim @plan.deals[seat] is none
+  claim every other in 0..seats {
+    other == seat or @plan.deals[other] == (old @plan.deals)[other]
+  }
+
+  claim @plan.agenda == old @plan.agenda and @is_hidden == old @is_hidden
+
+  @plan.deals[seat] = none
+}
 
 // Goes back to the agenda as dealt, with no deals. What was learned stays learned.
-pub fn Sitting.start_over(edit self) { @plan = Plan { agenda: @meeting().dealt } }
+pub fn Sitting.start_over(edit self) {
+  claim @plan.agenda == @puzzle.meeting.dealt and @plan.deals == no_deals
+  claim @is_hidden == old @is_hidden
+
+  @plan = Plan { agenda: @meeting().dealt }
+}
+
+// No moves lead to a plan that the standing orders forbid.
+pub proof fn is_always_in_order(sitting: Sitting) {
+  claim sitting.puzzle.meeting.allows(sitting.plan)
+
+  prove range_list(0, seats).count(seat => {
+    sitting.puzzle.meeting.is_private[seat] and sitting.plan.deals[seat] is not none
+  }) <= sitting.puzzle.meeting.is_private.count_of(true) - sitting.is_hidden.count_of(true)
+}
