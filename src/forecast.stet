@@ -19,6 +19,10 @@ pub spec fn are_true_of(stances: Stances, rankings: Rankings) -> Bool {
   every seat in 0..seats { is_true_of(stances[seat], rankings[seat]) }
 }
 
+pub spec fn is_all_known(stances: Stances) -> Bool {
+  every seat in 0..seats { stances[seat] is :known(_) }
+}
+
 // Returns none if the chair can't tell how this member will vote.
 pub fn expected_vote(stance: Stance, deal: Motion?, holder: Motion, challenger: Motion) -> Motion? {
   claim every ranking: Ranking {
@@ -26,6 +30,8 @@ pub fn expected_vote(stance: Stance, deal: Motion?, holder: Motion, challenger: 
       choice == voting.vote(ranking, deal, holder, challenger).choice
     }
   }
+
+  claim stance is :favors(_) or result is not none
 
   match stance {
     :known(ranking) => voting.vote(ranking, deal, holder, challenger).choice
@@ -48,6 +54,18 @@ pub fn count(stances: Stances, deals: Deals, holder: Motion, challenger: Motion)
       (result.holder < majority or winner == holder)
         and (result.challenger < majority or winner == challenger)
     }
+  }
+
+  // Each side gets at least the votes that it's counted, and with nobody hidden none is left out.
+  claim every rankings: Rankings {
+    if are_true_of(stances, rankings) {
+      spec call = voting.call_roll(rankings, deals, holder, challenger)
+      result.holder <= call.votes_for(holder) and result.challenger <= call.votes_for(challenger)
+    }
+  }
+
+  claim if is_all_known(stances) {
+    if holder == challenger { result.holder == seats } else { result.unknown() == 0 }
   }
 
   var votes: [Motion?; seats] = [none; seats]
@@ -76,6 +94,8 @@ fn possible_winners(
     }
   }
 
+  claim if is_all_known(stances) and holders.size == 1 { result.size == 1 }
+
   var winners = holders.filter(holder => {
     holder == challenger or count(stances, deals, holder, challenger).challenger < majority
   })
@@ -96,6 +116,10 @@ pub fn standing(stances: Stances, deals: Deals, agenda: Agenda) -> List<List<Mot
     if are_true_of(stances, rankings) {
       every i in 0..agenda.size { result[i].has(voting.survivor(rankings, deals, agenda, i)) }
     }
+  }
+
+  claim if is_all_known(stances) {
+    every possible in result { possible.size == 1 }
   }
 
   var steps: List<List<Motion>> = [[agenda[0]]]
@@ -122,12 +146,34 @@ pub fn adoption(stances: Stances, deals: Deals, agenda: Agenda) -> Outlook {
     }
   }
 
+  claim if is_all_known(stances) { result != :in_doubt }
+
   outlook(standing(stances, deals, agenda)[agenda.size - 1], :proposal)
 }
 
 // Whether a motion will win a roll call. If it loses its first it gets no other, so that's the one
 // that counts.
 pub fn any_win(stances: Stances, deals: Deals, agenda: Agenda, motion: Motion) -> Outlook {
+  claim every rankings: Rankings {
+    if are_true_of(stances, rankings) and voting.has_no_repeats(agenda) {
+      spec has_won = voting.hold_votes(rankings, deals, agenda).has_win_for(motion)
+      (result != :sure or has_won) and (result != :hopeless or not has_won)
+    }
+  }
+
+  claim if is_all_known(stances) { result != :in_doubt }
+
+  prove every rankings: Rankings {
+    if voting.has_no_repeats(agenda) {
+      voting.hold_votes(rankings, deals, agenda).has_win_for(motion)
+        == (agenda.size > 1
+          and agenda.find(motion) is some(first)
+          and voting.survivor(rankings, deals, agenda, max(first, 1)) == motion)
+    }
+  } by {
+    voting.first_roll_call_decides(rankings, deals, agenda, motion)
+  }
+
   position = agenda.find(motion) else return :hopeless
   if agenda.size == 1 { return :hopeless }
   outlook(standing(stances, deals, agenda)[max(position, 1)], motion)
