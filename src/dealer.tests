@@ -1,6 +1,6 @@
 import ./forecast
 import ./fixtures { circle_meeting, deals, motions }
-import ./voting { Deals }
+import ./model
 
 // Every ledger that a term can reach: each affordable set of creditors, with any of them aggrieved.
 fn reachable_ledgers() -> List<Ledger> {
@@ -25,40 +25,19 @@ fn reachable_ledgers() -> List<Ledger> {
   found
 }
 
-// Plays out a plan from the words of the rules, with nothing from voting.stet. It returns the
-// winner of each roll call.
-fn model_winners(meeting: Meeting, agenda: [Motion], bought: Deals) -> List<Motion> {
-  var winners = List<Motion>(), standing = agenda[0]
-  for next in agenda[1..] {
-    var ayes = 0
-    for seat, ranking in meeting.rankings {
-      choices = ([bought[seat]].filter_map(deal => deal) + ranking).filter(motion => {
-        motion == standing or motion == next
-      })
-
-      if choices[0] == next { ayes += 1 }
-    }
-
-    if ayes > 3 { standing = next }
-    winners.push(standing)
-  }
-
-  winners
-}
-
 fn check_fair(puzzle: Puzzle, round: Round, ledger: Ledger) {
   meeting = puzzle.meeting
   plan = puzzle.solution
-  expect model_winners(meeting, meeting.dealt, no_deals).last() != some(:proposal)
+  expect model.winners(meeting, meeting.dealt, no_deals).last() != some(:proposal)
 
-  winners = model_winners(meeting, plan.agenda, plan.deals)
+  winners = model.winners(meeting, plan.agenda, plan.deals)
   expect winners.last() == some(:proposal)
 
   // Every motion that was dealt would lose to another, and the proposal to all but one at most.
   defeats = meeting.dealt.map(motion => {
     (
       motion,
-      meeting.dealt.count(other => model_winners(meeting, [motion, other], no_deals) != [motion]),
+      meeting.dealt.count(other => model.winners(meeting, [motion, other], no_deals) != [motion]),
     )
   })
 
@@ -79,6 +58,64 @@ fn check_fair(puzzle: Puzzle, round: Round, ledger: Ledger) {
   expect cost <= ledger.favors
 }
 
+// Whichever two members are sounded out, there's a sure win that keeps every promise.
+fn check_needs_no_guess(meeting: Meeting, round: Round) {
+  private = all_seats().filter(seat => meeting.is_private[seat])
+  expect private.size == 2 or (private.size == 3 and Int(round) >= 2)
+  expect private.all(seat => meeting.ledger.standings[seat] is :square)
+
+  owed = all_seats().filter(seat => meeting.ledger.standings[seat] is :owed)
+  promised = owed.map(seat => meeting.rankings[seat][0])
+  for sounded in pairs(private) {
+    hidden = private.filter(seat => not sounded.has(seat))
+    var is_hidden = nobody
+    for seat in hidden { is_hidden[seat] = true }
+
+    // The solver only suggests the plan. It's the model that judges it.
+    plan = solver.solve(meeting, meeting.stances(is_hidden), :two_deals, promised)
+      else panic("it takes a guess, or a broken promise")
+    expect meeting.allows(plan) and model.is_sure_and_honest(meeting, hidden, plan)
+  }
+}
+
+fn pairs(chosen: [Seat]) -> List<[Seat; 2]> {
+  chosen.flat_map(first => chosen.filter(seat => seat > first).map(second => [first, second]))
+}
+
+// The round takes the means that NOTES.md gives, and more thought than buying the last roll call.
+fn check_hard_enough(puzzle: Puzzle, round: Round) {
+  meeting = puzzle.meeting
+  proposal_last = meeting.dealt.filter(motion => motion != :proposal) + [Motion.proposal]
+  for bought in model.deals_for(meeting, [:proposal], seats) {
+    expect model.winners(meeting, proposal_last, bought).last() != some(:proposal)
+  }
+
+  within_means = model.deals_for(meeting, meeting.dealt, 2).map(model.size).max() else 0
+  needed = min([0, 0, 1, 0, 1, 2][Int(round)], within_means)
+  expect model.size(puzzle.solution.deals) == needed
+  expect model.has_winning_order(meeting, puzzle.solution.agenda, puzzle.solution.deals)
+  if round is :first {
+    expect not puzzle.solution.agenda.any(motion => motion.is_decoy)
+    return
+  }
+
+  expect not model.has_winning_order(meeting, meeting.dealt, no_deals)
+  if needed == 0 { return }
+  for decoy in ["", "X", "Y"] {
+    slate = meeting.dealt + motions(decoy)
+    for bought in model.deals_for(meeting, slate, needed - 1) {
+      expect not model.has_winning_order(meeting, slate, bought)
+    }
+  }
+}
+
+fn check_deal(edit rng: Rng, round: Round, ledger: Ledger) {
+  puzzle = deal(edit rng, round, ledger)
+  check_fair(puzzle, round, ledger)
+  check_needs_no_guess(puzzle.meeting, round)
+  check_hard_enough(puzzle, round)
+}
+
 test "every round can be dealt fairly, whatever the state of the ledger" {
   set_time_limit(120s)
   ledgers = reachable_ledgers()
@@ -86,8 +123,15 @@ test "every round can be dealt fairly, whatever the state of the ledger" {
   round = each(Round.all)
   for index, ledger in ledgers {
     var rng = random.stream(Int(round), index)
-    check_fair(deal(edit rng, round, ledger), round, ledger)
+    check_deal(edit rng, round, ledger)
   }
+}
+
+test "a meeting is fair whatever the seed" (seed: u32) {
+  set_time_limit(120s)
+  var rng = random.new(seed)
+  round = Round.all[rng.below(Round.all.size)]
+  check_deal(edit rng, round, rng.choice(reachable_ledgers()) else panic("there are 85"))
 }
 
 test "with every favor in hand, each round takes the means that it's meant to" {
@@ -98,6 +142,13 @@ test "with every favor in hand, each round takes the means that it's meant to" {
   if round.needs.max_deals == 0 {
     expect plan.agenda.any(motion => motion.is_decoy) == round.needs.allows_decoy
   }
+}
+
+test "with every favor in hand, three members hide their rankings from the third meeting" {
+  round = each(Round.all)
+  var rng = random.new(each(1..=3))
+  meeting = deal(edit rng, round, Ledger.new()).meeting
+  expect meeting.is_private.count(is_private => is_private) == [2, 2, 3, 3, 3, 3][Int(round)]
 }
 
 test "whoever is sounded out, there's a win that the clerk calls sure" {

@@ -1,0 +1,104 @@
+// A slow model of the votes, written from the words of the rules. It judges the game in tests, so
+// it mustn't call the game's own functions.
+import ./meeting { Meeting, Plan }
+import ./members { Seat, seats }
+import ./voting { Deals, Motion, no_deals }
+
+// What a vote costs, by seat. Rev. Amory's is more than the chair ever holds.
+pub const prices = [1, 1, 2, 2, 2, 3, 99]
+
+pub fn choice(meeting: Meeting, deals: Deals, seat: Seat, one: Motion, other: Motion) -> Motion {
+  if deals[seat] is some(backed) and (backed == one or backed == other) { return backed }
+  meeting.rankings[seat].first_where(motion => motion == one or motion == other)
+    else panic("neither is ranked")
+}
+
+pub fn votes_for(meeting: Meeting, deals: Deals, motion: Motion, rival: Motion) -> Int {
+  var ayes = 0
+  for seat in 0..seats {
+    if choice(meeting, deals, seat, motion, rival) == motion { ayes += 1 }
+  }
+
+  ayes
+}
+
+// The winner of each roll call.
+pub fn winners(meeting: Meeting, agenda: [Motion], deals: Deals) -> List<Motion> {
+  var found = List<Motion>(), standing = agenda[0]
+  for next in agenda[1..] {
+    if votes_for(meeting, deals, next, standing) > 3 { standing = next }
+    found.push(standing)
+  }
+
+  found
+}
+
+pub fn cost(deals: Deals) -> Int {
+  var total = 0
+  for seat, deal in deals {
+    if deal is not none { total += prices[seat] }
+  }
+
+  total
+}
+
+pub fn size(deals: Deals) -> Int { deals.count(deal => deal is not none) }
+
+// Every set of at most `limit` deals that the chair could make for these motions.
+pub fn deals_for(meeting: Meeting, motions: [Motion], limit: Int) -> List<Deals> {
+  var found = List.filled(1, no_deals)
+  for seat, ranking in meeting.rankings {
+    if meeting.ledger.standings[seat] is not :square { continue }
+    for fewer in found.filter(deals => size(deals) < limit) {
+      for motion in motions.filter(motion => ranking.last() != some(motion)) {
+        var deals = fewer
+        deals[seat] = motion
+        if cost(deals) <= meeting.ledger.favors { found.push(deals) }
+      }
+    }
+  }
+
+  found
+}
+
+// Whether the proposal is adopted in any order of these motions.
+pub fn has_winning_order(meeting: Meeting, motions: [Motion], deals: Deals) -> Bool {
+  beats = motions.map(one => motions.map(other => votes_for(meeting, deals, one, other) > 3))
+
+  // For each set of motions that have been called, with a bit for each, which could be standing.
+  var standing = List.filled(1 << motions.size, [false; 8])
+  for first in 0..motions.size { standing[1 << first][first] = true }
+  for called in 1..standing.size {
+    for holder in 0..motions.size {
+      if not standing[called][holder] { continue }
+      for next in 0..motions.size {
+        if (called & (1 << next)) != 0 { continue }
+        standing[called | (1 << next)][if beats[next][holder] { next } else { holder }] = true
+      }
+    }
+  }
+
+  standing[standing.size - 1][motions.find(:proposal) else panic("there's no proposal")]
+}
+
+// Whether the plan carries the proposal and keeps every promise, even if the hidden members vote
+// against it whenever they could.
+pub fn is_sure_and_honest(meeting: Meeting, hidden: [Seat], plan: Plan) -> Bool {
+  won = winners(meeting, plan.agenda, plan.deals)
+  for call, winner in won {
+    holder = if call == 0 { plan.agenda[0] } else { won[call - 1] }
+    loser = if winner == holder { plan.agenda[call + 1] } else { holder }
+    guessed = hidden.count(seat => {
+      meeting.rankings[seat][0] != winner
+        and choice(meeting, plan.deals, seat, winner, loser) == winner
+    })
+
+    if votes_for(meeting, plan.deals, winner, loser) - guessed <= 3 { return false }
+  }
+
+  for seat, standing in meeting.ledger.standings {
+    if standing is :owed and not won.has(meeting.rankings[seat][0]) { return false }
+  }
+
+  won.last() == some(:proposal) and hidden.all(seat => plan.deals[seat] is none)
+}
