@@ -1,5 +1,6 @@
 // Deals meetings. Rankings are drawn at random until they make a puzzle that's fair and isn't dull.
 import random { Rng }
+import ./forecast
 import ./ledger { Ledger }
 import ./meeting { Meeting, Plan, soundings }
 import ./members { Seat, majority, seats }
@@ -25,7 +26,7 @@ pub type Puzzle { pub readonly meeting: Meeting, pub readonly solution: Plan }
 
 // The only way to make a Puzzle.
 pub fn Puzzle.checked(take meeting: Meeting, take solution: Plan) -> Puzzle? {
-  claim if result is some(puzzle) { puzzle.meeting == meeting }
+  claim if result is some(puzzle) { puzzle.meeting == meeting and puzzle.solution == solution }
 
   if not meeting.allows(solution) or not meeting.is_won_by(solution) { return none }
   if not meeting.allows_agenda(meeting.dealt) { return none }
@@ -40,8 +41,80 @@ const nobody = [false; seats]
 // grudges, no meeting may have enough.
 const patience = 40
 
+// The plan is in order and deals with nobody who's hidden. Whatever those members think, it carries
+// the proposal and keeps every promise.
+pub spec fn is_sure_win(meeting: Meeting, is_hidden: [Bool; seats], plan: Plan) -> Bool {
+  meeting.allows_agenda(plan.agenda)
+    and meeting.ledger.can_afford(plan.deals)
+    and meeting.has_backers_for(plan)
+    and (every seat in 0..seats { not is_hidden[seat] or plan.deals[seat] is none })
+    and every rankings: Rankings {
+      if could_be(rankings, meeting.rankings, is_hidden) {
+        wins_honestly(rankings, meeting.ledger, plan)
+      }
+    }
+}
+
+// For all that the chair knows, these could be the real rankings.
+spec fn could_be(rankings: Rankings, real: Rankings, is_hidden: [Bool; seats]) -> Bool {
+  every seat in 0..seats {
+    if is_hidden[seat] { rankings[seat][0] == real[seat][0] } else { rankings[seat] == real[seat] }
+  }
+}
+
+spec fn wins_honestly(rankings: Rankings, ledger: Ledger, plan: Plan) -> Bool {
+  minutes = voting.hold_votes(rankings, plan.deals, plan.agenda)
+  minutes.adopted == :proposal and every seat in 0..seats {
+    ledger.standings[seat] != :owed or minutes.has_win_for(rankings[seat][0])
+  }
+}
+
+// There's a sure win with this member left hidden.
+pub spec fn can_stay_hidden(meeting: Meeting, seat: Seat) -> Bool {
+  any plan: Plan { is_sure_win(meeting, only(seat), plan) }
+}
+
+fn only(seat: Seat) -> [Bool; seats] {
+  var is_chosen = nobody
+  is_chosen[seat] = true
+  is_chosen
+}
+
+// Which members are private makes no difference to which plans are sure wins.
+proof fn privacy_keeps_wins(was: Meeting, now: Meeting, seat: Seat) {
+  require was.dealt == now.dealt, was.rankings == now.rankings, was.ledger == now.ledger
+  require can_stay_hidden(was, seat)
+
+  claim can_stay_hidden(now, seat)
+
+  prove every plan: Plan {
+    if is_sure_win(was, only(seat), plan) { is_sure_win(now, only(seat), plan) }
+  }
+}
+
+fn marked(chosen: [Seat]) -> [Bool; seats] {
+  claim every seat in 0..seats { result[seat] == chosen.has(seat) }
+  claim result.count_of(true) <= chosen.size
+
+  var is_chosen = nobody
+  for seat in chosen { is_chosen[seat] = true }
+  is_chosen
+}
+
 pub fn deal(edit rng: Rng, round: Round, ledger: Ledger) -> Puzzle {
   claim result.meeting.ledger == ledger
+
+  // With everyone sounded out, the plan that's shown after a defeat wins and keeps every promise.
+  claim is_sure_win(result.meeting, nobody, result.solution)
+
+  // The two soundings leave one member hidden at most, and it doesn't matter which.
+  spec hides = result.meeting.is_private
+  claim hides.count_of(true) <= 3
+  claim hides.count_of(true) <= 2
+    or every seat in 0..seats { not hides[seat] or can_stay_hidden(result.meeting, seat) }
+
+  // Nobody who's waiting for support hides their ranking.
+  claim every seat in 0..seats { ledger.standings[seat] == :square or not hides[seat] }
 
   needs = affordable(round.needs, ledger)
   var passed_over = 0
@@ -57,14 +130,38 @@ pub fn deal(edit rng: Rng, round: Round, ledger: Ledger) -> Puzzle {
       continue
     }
 
-    for seat in private { meeting.is_private[seat] = true }
+    spec drawn = meeting
+    meeting.is_private = marked(private)
+    prove every seat in 0..seats {
+      if can_stay_hidden(drawn, seat) { can_stay_hidden(meeting, seat) }
+    } by {
+      privacy_keeps_wins(drawn, meeting, seat)
+    }
+
     if Puzzle.checked(meeting, solution) is some(puzzle) { return puzzle }
   }
 }
 
 // A sure win that keeps every promise.
 fn honest_plan(meeting: Meeting, is_hidden: [Bool; seats], means: Means) -> Plan? {
-  solver.solve(meeting, meeting.stances(is_hidden), means, meeting.promised())
+  claim if result is some(plan) { is_sure_win(meeting, is_hidden, plan) }
+
+  plan = try solver.solve(meeting, meeting.stances(is_hidden), means, meeting.promised())
+  if not clerk_vouches_for(meeting, is_hidden, plan) { panic("the solver's plans are sure wins") }
+  plan
+}
+
+// The solver isn't proved, so the clerk, who is, goes over each plan that the dealer relies on.
+fn clerk_vouches_for(meeting: Meeting, is_hidden: [Bool; seats], plan: Plan) -> Bool {
+  claim if result { is_sure_win(meeting, is_hidden, plan) }
+
+  stances = meeting.stances(is_hidden)
+  meeting.allows(plan)
+    and all_seats().all(seat => not is_hidden[seat] or plan.deals[seat] is none)
+    and forecast.adoption(stances, plan.deals, plan.agenda) == :sure
+    and meeting.promised().all(motion => {
+      forecast.any_win(stances, plan.deals, plan.agenda, motion) == :sure
+    })
 }
 
 // Asks for fewer deals if the chair's favors don't stretch that far.
@@ -137,17 +234,21 @@ fn falls_to_brute_force(meeting: Meeting) -> Bool {
 // The chair should never have to guess. So there's one more private member than there are soundings
 // only if, whichever of them is left, there's still a sure win.
 fn choose_private(edit rng: Rng, meeting: Meeting, round: Round) -> List<Seat> {
+  claim every seat in result { meeting.ledger.standings[seat] == :square }
+  claim result.size <= 3
+  claim result.size <= 2 or every seat in result { can_stay_hidden(meeting, seat) }
+
   // Those who are waiting for the chair's support have made their views very plain.
   var candidates = all_seats().filter(seat => meeting.ledger.standings[seat] is :square)
   rng.shuffle(edit candidates)
 
   if round.private > soundings {
-    var can_stay_hidden = List<Seat>()
+    var chosen = List<Seat>()
     for seat in candidates {
-      var is_hidden = nobody
-      is_hidden[seat] = true
-      if honest_plan(meeting, is_hidden, :two_deals) is not none { can_stay_hidden.push(seat) }
-      if can_stay_hidden.size == round.private { return can_stay_hidden }
+      invariant every other in chosen { can_stay_hidden(meeting, other) }
+
+      if honest_plan(meeting, only(seat), :two_deals) is not none { chosen.push(seat) }
+      if chosen.size == round.private { return chosen }
     }
   }
 

@@ -180,3 +180,16 @@ test "the check refuses an agenda that's dealt with a motion on it twice" {
   meeting = Meeting { ..circle_meeting(), dealt: motions("★AABC") }
   expect Puzzle.checked(meeting, Plan { agenda: motions(each("AABC★", "ABC★")) }) is none
 }
+
+test "the clerk vouches for no plan that's in doubt, breaks a promise or deals with the hidden" {
+  plan = Plan { agenda: motions("ABC★") }
+  expect clerk_vouches_for(circle_meeting(), nobody, plan)
+  expect not clerk_vouches_for(circle_meeting(), only(0), plan)
+  expect clerk_vouches_for(circle_meeting(), only(0), Plan { ..plan, deals: deals([(4, "★")]) })
+  expect not clerk_vouches_for(circle_meeting(), only(0), Plan { ..plan, deals: deals([(0, "★")]) })
+
+  // Ms. Vance is owed a win for B, which loses its only roll call.
+  var meeting = circle_meeting()
+  _ = meeting.ledger.settle(deals([(4, "★")]), nobody)
+  expect not clerk_vouches_for(meeting, nobody, plan)
+}
