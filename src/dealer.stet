@@ -5,7 +5,7 @@ import ./ledger { Ledger }
 import ./meeting { Meeting, Plan, soundings }
 import ./members { Seat, majority, seats }
 import ./solver { Means }
-import ./voting { Motion, Ranking, Rankings, no_deals }
+import ./voting { Agenda, Deals, Motion, Ranking, Rankings, no_deals }
 
 // The meetings of a term. `needs` is the least that it takes to win, if the chair can afford it.
 pub table Round | amendments: Size | private: Size | needs: Means {
@@ -116,6 +116,8 @@ pub fn deal(edit rng: Rng, round: Round, ledger: Ledger) -> Puzzle {
   // Nobody who's waiting for support hides their ranking.
   claim every seat in 0..seats { ledger.standings[seat] == :square or not hides[seat] }
 
+  claim resists_brute_force(result.meeting)
+
   needs = affordable(round.needs, ledger)
   var passed_over = 0
   loop {
@@ -218,14 +220,51 @@ fn is_easier_than(meeting: Meeting, needs: Means) -> Bool {
   solver.solve(meeting, meeting.stances(nobody), easier, []) is not none
 }
 
+fn proposal_last(dealt: [Motion]) -> Agenda {
+  claim result == dealt.filter(motion => motion != :proposal) + [Motion.proposal]
+
+  dealt.filter(motion => motion != :proposal) + [Motion.proposal]
+}
+
+// The chair can afford these deals, and each is with a member who would back the proposal.
+spec fn buy_the_proposal(meeting: Meeting, deals: Deals) -> Bool {
+  meeting.ledger.can_afford(deals) and every seat in 0..seats {
+    if deals[seat] is some(backed) { backed == :proposal and meeting.would_back(seat, backed) }
+  }
+}
+
+spec fn loses_when_last(meeting: Meeting, deals: Deals) -> Bool {
+  agenda = proposal_last(meeting.dealt)
+  voting.survivor(meeting.rankings, deals, agenda, agenda.size - 1) != :proposal
+}
+
+// With the proposal moved to the end, no votes that the chair can buy for it will carry it.
+pub spec fn resists_brute_force(meeting: Meeting) -> Bool {
+  every deals: Deals {
+    if buy_the_proposal(meeting, deals) { loses_when_last(meeting, deals) }
+  }
+}
+
 // Whether it's enough to call the proposal last and buy votes for it, with no more thought.
 fn falls_to_brute_force(meeting: Meeting) -> Bool {
-  agenda = meeting.dealt.filter(motion => motion != :proposal) + [Motion.proposal]
+  claim result or resists_brute_force(meeting)
+
+  agenda = proposal_last(meeting.dealt)
   stances = meeting.stances(nobody)
-  for count in 0..=meeting.ledger.favors {
-    for deals in solver.possible_deals(meeting, stances, [:proposal], count) {
-      if meeting.is_won_by(Plan { agenda: copy agenda, deals }) { return true }
+  for count in 0..meeting.ledger.favors + 1 {
+    invariant every deals: Deals {
+      if buy_the_proposal(meeting, deals) and solver.deal_count(deals) < count {
+        loses_when_last(meeting, deals)
+      }
     }
+
+    offers = solver.possible_deals(meeting, stances, [:proposal], count)
+    if offers.any(deals => meeting.is_won_by(Plan { agenda: copy agenda, deals })) { return true }
+  }
+
+  // Every vote costs a favor at least, so there are no larger sets to try.
+  prove every deals: Deals {
+    if meeting.ledger.can_afford(deals) { solver.deal_count(deals) <= meeting.ledger.favors }
   }
 
   false

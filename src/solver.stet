@@ -76,6 +76,22 @@ fn winning_order(stances: Stances, deals: Deals, motions: [Motion], promised: [M
   none
 }
 
+// The deals are affordable, and are for these motions with known members who would back them.
+pub spec fn are_on_offer(
+  meeting: Meeting,
+  stances: Stances,
+  motions: [Motion],
+  deals: Deals,
+) -> Bool {
+  meeting.ledger.can_afford(deals) and every seat in 0..seats {
+    if deals[seat] is some(motion) {
+      motions.has(motion) and stances[seat] is :known(_) and meeting.would_back(seat, motion)
+    }
+  }
+}
+
+pub spec fn deal_count(deals: Deals) -> Int { deals.count(deal => deal is not none) }
+
 // Every way to make exactly `count` affordable deals for these motions with known members.
 pub fn possible_deals(
   meeting: Meeting,
@@ -83,22 +99,111 @@ pub fn possible_deals(
   motions: [Motion],
   count: Int,
 ) -> List<Deals> {
+  claim every deals: Deals {
+    if are_on_offer(meeting, stances, motions, deals) and deal_count(deals) == count {
+      result.has(deals)
+    }
+  }
+
   if count <= 0 { return [no_deals] }
   var found = List<Deals>()
-  for fewer in possible_deals(meeting, stances, motions, count - 1) {
-    // Each set is made once, by adding its members in the order that they sit.
-    for seat in reverse 0..seats {
-      if fewer[seat] is not none { break }
-      for motion in motions {
-        var deals = fewer
-        deals[seat] = motion
-        is_open = stances[seat] is :known(_) and meeting.would_back(seat, motion)
-        if is_open and meeting.ledger.can_afford(deals) { found.push(deals) }
+  smaller = possible_deals(meeting, stances, motions, count - 1)
+  for done, fewer in smaller {
+    invariant every earlier in smaller[..done] {
+      every deals in one_more_deal(meeting, stances, motions, earlier) { found.has(deals) }
+    }
+
+    found.extend(one_more_deal(meeting, stances, motions, fewer))
+  }
+
+  prove every deals: Deals {
+    if are_on_offer(meeting, stances, motions, deals) and deal_count(deals) == count {
+      found.has(deals)
+    }
+  } by {
+    last_deal_can_go(meeting, stances, motions, deals)
+    prove smaller.has(without_last_deal(deals))
+    prove one_more_deal(meeting, stances, motions, without_last_deal(deals)).has(deals)
+  }
+
+  found
+}
+
+// Each set is made once, by adding its members in the order that they sit.
+fn one_more_deal(
+  meeting: Meeting,
+  stances: Stances,
+  motions: [Motion],
+  fewer: Deals,
+) -> List<Deals> {
+  claim every deals: Deals {
+    if are_on_offer(meeting, stances, motions, deals)
+        and last_dealer(deals) >= 0
+        and without_last_deal(deals) == fewer {
+      result.has(deals)
+    }
+  }
+
+  var found = List<Deals>()
+  for seat in reverse 0..seats {
+    invariant every later in seat..seats { fewer[later] is none }
+    invariant every deals: Deals {
+      if are_on_offer(meeting, stances, motions, deals)
+          and last_dealer(deals) >= seat
+          and without_last_deal(deals) == fewer {
+        found.has(deals)
       }
+    }
+
+    if fewer[seat] is not none { break }
+    spec before = found
+    for done, motion in motions {
+      invariant every deals in before { found.has(deals) }
+      invariant every deals: Deals {
+        if are_on_offer(meeting, stances, motions, deals)
+            and last_dealer(deals) == seat
+            and without_last_deal(deals) == fewer
+            and deals[seat] is some(backed)
+            and motions[..done].has(backed) {
+          found.has(deals)
+        }
+      }
+
+      var deals = fewer
+      deals[seat] = motion
+      is_open = stances[seat] is :known(_) and meeting.would_back(seat, motion)
+      if is_open and meeting.ledger.can_afford(deals) { found.push(deals) }
     }
   }
 
   found
+}
+
+// The last seat that has a deal, or -1.
+spec fn last_dealer(deals: Deals) -> Int {
+  claim -1 <= result < seats
+  claim result < 0 or deals[result] is not none
+  claim every seat in (result + 1)..seats { deals[seat] is none }
+
+  deals.find_last_where(deal => deal is not none) else -1
+}
+
+spec fn without_last_deal(deals: Deals) -> Deals {
+  claim every seat in 0..seats {
+    result[seat] == if seat == last_dealer(deals) { none } else { deals[seat] }
+  }
+
+  var fewer = deals
+  if last_dealer(deals) >= 0 { fewer[last_dealer(deals)] = none }
+  fewer
+}
+
+proof fn last_deal_can_go(meeting: Meeting, stances: Stances, motions: [Motion], deals: Deals) {
+  require are_on_offer(meeting, stances, motions, deals), deal_count(deals) > 0
+
+  claim last_dealer(deals) >= 0
+  claim are_on_offer(meeting, stances, motions, without_last_deal(deals))
+  claim deal_count(without_last_deal(deals)) == deal_count(deals) - 1
 }
 
 // Returns a plan with as few deals as will do, and with no decoy unless that takes more deals.
