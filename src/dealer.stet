@@ -117,6 +117,7 @@ pub fn deal(edit rng: Rng, round: Round, ledger: Ledger) -> Puzzle {
   claim every seat in 0..seats { ledger.standings[seat] == :square or not hides[seat] }
 
   claim resists_brute_force(result.meeting)
+  claim has_sound_rankings(result.meeting)
 
   needs = affordable(round.needs, ledger)
   var passed_over = 0
@@ -180,7 +181,22 @@ fn affordable(needs: Means, ledger: Ledger) -> Means {
 
 fn all_seats() -> List<Seat> { List.filled_by(seats, seat => Seat(seat)) }
 
+// Every member ranks all that could be called, with an amendment first. A grudge puts the proposal
+// last.
+pub spec fn has_sound_rankings(meeting: Meeting) -> Bool {
+  every seat, ranking in meeting.rankings {
+    (every motion: Motion {
+      ranking.has(motion) == (motion.is_decoy or meeting.dealt.has(motion))
+    })
+      and ranking[0] != :proposal
+      and not ranking[0].is_decoy
+      and (meeting.ledger.standings[seat] != :grudge or ranking[ranking.size - 1] == :proposal)
+  }
+}
+
 fn draw_meeting(edit rng: Rng, round: Round, ledger: Ledger) -> Meeting {
+  claim result.ledger == ledger and has_sound_rankings(result)
+
   rivals = amendments[..round.amendments]
   var dealt = [Motion.proposal] + rivals
   rng.shuffle(edit dealt)
@@ -195,9 +211,22 @@ fn draw_meeting(edit rng: Rng, round: Round, ledger: Ledger) -> Meeting {
 
 // The favorite is always an amendment, so that there's something to promise support for.
 fn draw_ranking(edit rng: Rng, rivals: [Motion], has_grudge: Bool) -> Ranking {
+  claim every motion: Motion {
+    result.has(motion) == (motion == :proposal or motion.is_decoy or rivals.has(motion))
+  }
+
+  claim rivals.has(result[0])
+  claim not has_grudge or result[result.size - 1] == :proposal
+
   var order = rivals + [Motion.x, Motion.y]
   order.swap(0, rng.below(rivals.size))
+  prove every motion: Motion { order.has(motion) == (motion.is_decoy or rivals.has(motion)) }
+  spec before = order
   rng.shuffle(edit order[1..])
+  prove is_permutation(order[1..], before[1..])
+  prove order == [before[0]] + order[1..] and before == [before[0]] + before[1..]
+  prove every motion: Motion { order[1..].has(motion) == before[1..].has(motion) }
+  prove every motion: Motion { order.has(motion) == (motion.is_decoy or rivals.has(motion)) }
   order.insert(if has_grudge { order.size } else { rng.between(1, order.size) }, :proposal)
   order
 }
