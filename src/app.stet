@@ -3,7 +3,7 @@ import ./chamber { Chamber }
 import ./dealer { Round }
 import ./desk { Desk }
 import ./disputes
-import ./term { Term }
+import ./term { Record, Term }
 
 pub type Screen = desk(Desk) | chamber(Chamber) | outcome(Chamber) | review
 
@@ -13,9 +13,15 @@ pub type App {
   pub readonly term: Term,
   // Which meeting is on the screen, counting from 0.
   pub readonly index: Size,
-  pub screen: Screen,
+  pub readonly screen: Screen,
   // The last is the one that's showing.
   pub dialogs: List<Dialog>,
+}
+  claim belongs_to(@screen, @term)
+
+// A desk always has the meeting that the term opened, so no other can reach the gavel.
+pub spec fn belongs_to(screen: Screen, term: Term) -> Bool {
+  if screen is :desk(desk) { term.has_opened(desk.sitting) }
 }
 
 pub fn App.new(seed: u32) -> App {
@@ -24,6 +30,8 @@ pub fn App.new(seed: u32) -> App {
 }
 
 fn next_screen(term: Term) -> Screen {
+  claim belongs_to(result, term)
+
   sitting = term.open_meeting() else return :review
   :desk(Desk.new(disputes.for_meeting(term.seed, term.records.size), sitting))
 }
@@ -32,7 +40,21 @@ pub fn App.title(self) -> Text {
   "Meeting {@index + 1} of {Round.all.size}: {disputes.for_meeting(@term.seed, @index).name}"
 }
 
+// Keeps what the player has done on the screen.
+pub fn App.update_screen(edit self, take screen: Screen) {
+  proved require belongs_to(screen, @term)
+
+  @screen = screen
+}
+
 pub fn App.bang_gavel(edit self) {
+  // The roll calls that are shown, and those that go in the book, are of the plan on the desk.
+  claim if old @screen is :desk(desk) {
+    @screen is :chamber(chamber)
+      and chamber.record == Record.of(desk.sitting)
+      and @term.records == old @term.records + [chamber.record]
+  }
+
   :desk(desk) = @screen else return
   @screen = :chamber(Chamber.new(desk.dispute, @term.bang_gavel(desk.sitting)))
 }

@@ -1,14 +1,14 @@
 import ./disputes
 import ./fixtures { circle_puzzle }
 import ./sitting { Sitting }
-import ./term { Term }
+import ./term { Record }
 
 // The agenda is ★ABC, and Major Haddock and Ms. Vance have agreed to back B and A.
 fn circle_chamber() -> Chamber {
-  var sitting = Sitting.new(circle_puzzle()), term = Term.new(0)
+  var sitting = Sitting.new(circle_puzzle())
   sitting.bargain(3, 2)
   sitting.bargain(4, 1)
-  Chamber.new(disputes.for_meeting(0, 0), term.bang_gavel(sitting))
+  Chamber.new(disputes.for_meeting(0, 0), Record.of(sitting))
 }
 
 // Returns the screen's text, with each run of spaces shortened to one.

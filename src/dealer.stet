@@ -43,7 +43,7 @@ const patience = 40
 
 // The plan is in order and deals with nobody who's hidden. Whatever those members think, it carries
 // the proposal and keeps every promise.
-pub spec fn is_sure_win(meeting: Meeting, is_hidden: [Bool; seats], plan: Plan) -> Bool {
+spec fn is_sure_win(meeting: Meeting, is_hidden: [Bool; seats], plan: Plan) -> Bool {
   meeting.allows_agenda(plan.agenda)
     and meeting.ledger.can_afford(plan.deals)
     and meeting.has_backers_for(plan)
@@ -70,7 +70,7 @@ spec fn wins_honestly(rankings: Rankings, ledger: Ledger, plan: Plan) -> Bool {
 }
 
 // There's a sure win with this member left hidden.
-pub spec fn can_stay_hidden(meeting: Meeting, seat: Seat) -> Bool {
+spec fn can_stay_hidden(meeting: Meeting, seat: Seat) -> Bool {
   any plan: Plan { is_sure_win(meeting, only(seat), plan) }
 }
 
@@ -101,23 +101,34 @@ fn marked(chosen: [Seat]) -> [Bool; seats] {
   is_chosen
 }
 
+// The two soundings leave one member hidden at most, and it doesn't matter which.
+spec fn takes_no_guess(meeting: Meeting) -> Bool {
+  private = meeting.is_private.count_of(true)
+  private <= 2
+    or (private == 3 and every seat in 0..seats {
+      not meeting.is_private[seat] or can_stay_hidden(meeting, seat)
+    })
+}
+
+// Nobody who's waiting for support hides their ranking.
+spec fn has_open_creditors(meeting: Meeting) -> Bool {
+  every seat in 0..seats {
+    meeting.ledger.standings[seat] == :square or not meeting.is_private[seat]
+  }
+}
+
+// What the dealer guarantees, besides the claims of every Puzzle.
+pub spec fn is_fair(puzzle: Puzzle) -> Bool {
+  is_sure_win(puzzle.meeting, nobody, puzzle.solution)
+    and takes_no_guess(puzzle.meeting)
+    and has_open_creditors(puzzle.meeting)
+    and resists_brute_force(puzzle.meeting)
+    and has_sound_rankings(puzzle.meeting)
+}
+
 pub fn deal(edit rng: Rng, round: Round, ledger: Ledger) -> Puzzle {
   claim result.meeting.ledger == ledger
-
-  // With everyone sounded out, the plan that's shown after a defeat wins and keeps every promise.
-  claim is_sure_win(result.meeting, nobody, result.solution)
-
-  // The two soundings leave one member hidden at most, and it doesn't matter which.
-  spec hides = result.meeting.is_private
-  claim hides.count_of(true) <= 3
-  claim hides.count_of(true) <= 2
-    or every seat in 0..seats { not hides[seat] or can_stay_hidden(result.meeting, seat) }
-
-  // Nobody who's waiting for support hides their ranking.
-  claim every seat in 0..seats { ledger.standings[seat] == :square or not hides[seat] }
-
-  claim resists_brute_force(result.meeting)
-  claim has_sound_rankings(result.meeting)
+  claim is_fair(result)
 
   needs = affordable(round.needs, ledger)
   var passed_over = 0
@@ -183,7 +194,7 @@ fn all_seats() -> List<Seat> { List.filled_by(seats, seat => Seat(seat)) }
 
 // Every member ranks all that could be called, with an amendment first. A grudge puts the proposal
 // last.
-pub spec fn has_sound_rankings(meeting: Meeting) -> Bool {
+spec fn has_sound_rankings(meeting: Meeting) -> Bool {
   every seat, ranking in meeting.rankings {
     (every motion: Motion {
       ranking.has(motion) == (motion.is_decoy or meeting.dealt.has(motion))
@@ -268,7 +279,7 @@ spec fn loses_when_last(meeting: Meeting, deals: Deals) -> Bool {
 }
 
 // With the proposal moved to the end, no votes that the chair can buy for it will carry it.
-pub spec fn resists_brute_force(meeting: Meeting) -> Bool {
+spec fn resists_brute_force(meeting: Meeting) -> Bool {
   every deals: Deals {
     if buy_the_proposal(meeting, deals) { loses_when_last(meeting, deals) }
   }

@@ -15,6 +15,7 @@ pub type Desk {
   pub readonly seat: Seat = 0,
   pub readonly notice: Text = opening_advice,
 }
+  claim every method { @sitting.puzzle == old @sitting.puzzle }
 
 pub fn Desk.new(take dispute: Dispute, take sitting: Sitting) -> Desk { Desk { dispute, sitting } }
 

@@ -29,6 +29,9 @@ table verdict(outlook: Outlook) -> Str {
 }
 
 pub fn show(edit desk: Desk, title: Str, room: Room) {
+  // No key changes a ranking, or swaps the meeting for another.
+  claim desk.sitting.puzzle == old desk.sitting.puzzle
+
   sitting = desk.sitting
   look.header(
     title,

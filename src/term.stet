@@ -22,6 +22,22 @@ pub data Record {
   spare: Int,
 }
 
+// Holds the votes, and settles the books.
+pub fn Record.of(sitting: Sitting) -> Record {
+  claim result.puzzle == sitting.puzzle and result.plan == sitting.plan
+
+  // The votes are those of the rankings that were dealt, on the agenda and deals that were set.
+  claim result.minutes
+    == voting.hold_votes(sitting.puzzle.meeting.rankings, sitting.plan.deals, sitting.plan.agenda)
+
+  meeting = sitting.meeting()
+  minutes = meeting.hold(sitting.plan)
+  var ledger = copy meeting.ledger
+  changes = ledger.settle(sitting.plan.deals, meeting.supported(minutes))
+  spare = sitting.favors_left() + sitting.soundings_left
+  Record { puzzle: sitting.puzzle, plan: sitting.plan, minutes, changes, ledger, spare }
+}
+
 pub fn Record.is_carried(self) -> Bool { @minutes.adopted == :proposal }
 
 pub fn Record.count(self, change: Change) -> Int { @changes.count(each => each == change) }
@@ -32,6 +48,14 @@ pub fn Record.points(self) -> Int {
 }
 
 pub type Term { pub readonly seed: u32, pub readonly records: List<Record> }
+  claim @records.size <= 6
+  // Each meeting opened with the debts and grudges that the one before it left.
+  claim every index, record in @records {
+    record.puzzle.meeting.ledger
+      == if index == 0 { Ledger.new() } else { @records[index - 1].ledger }
+  }
+  // The minute book is only ever added to.
+  claim every method { @seed == old @seed and (old @records).is_prefix_of(@records) }
 
 // Short enough to pass on to a friend.
 pub fn random_seed() -> u32 { u32(Random.below(1_000_000)) }
@@ -46,18 +70,23 @@ pub fn Term.points(self) -> Int { @records.sum(record => record.points()) }
 pub fn Term.open_meeting(self) -> Sitting? {
   claim (result is none) == (@records.size >= Round.all.size)
   claim if result is some(opened) { opened.puzzle.meeting.ledger == @ledger() }
+  claim if result is some(opened) { dealer.is_fair(opened.puzzle) }
 
   round = try Round.all.get(@records.size)
   var rng = random.stream(@seed, @records.size)
   Sitting.new(dealer.deal(edit rng, round, @ledger()))
 }
 
+// The sitting is of the meeting that this term holds next, whatever moves have been made in it.
+pub spec fn Term.has_opened(self, sitting: Sitting) -> Bool {
+  @open_meeting() is some(opened) and opened.puzzle == sitting.puzzle
+}
+
 // Holds the votes, and adds the meeting to the records.
 pub fn Term.bang_gavel(edit self, sitting: Sitting) -> Record {
-  // The votes are those of the rankings that were dealt, on the agenda and deals that were set.
-  claim result.minutes
-    == voting.hold_votes(sitting.puzzle.meeting.rankings, sitting.plan.deals, sitting.plan.agenda)
+  proved require @has_opened(sitting)
 
+  claim result == Record.of(sitting)
   claim @records == old @records + [result]
 
   // Each deal is carried forward as a debt.
@@ -68,18 +97,13 @@ pub fn Term.bang_gavel(edit self, sitting: Sitting) -> Record {
   // Nobody holds a grudge unless they were waiting for a win for their favorite, and saw none.
   claim every seat in 0..seats {
     (@ledger().standings[seat] == :grudge)
-      == (sitting.puzzle.meeting.ledger.standings[seat] != :square
+      == ((old self).ledger().standings[seat] != :square
         and every call in result.minutes.roll_calls {
           call.winner != sitting.puzzle.meeting.rankings[seat][0]
         })
   }
 
-  meeting = sitting.meeting()
-  minutes = meeting.hold(sitting.plan)
-  var ledger = copy meeting.ledger
-  changes = ledger.settle(sitting.plan.deals, meeting.supported(minutes))
-  spare = sitting.favors_left() + sitting.soundings_left
-  record = Record { puzzle: sitting.puzzle, plan: sitting.plan, minutes, changes, ledger, spare }
+  record = Record.of(sitting)
   @records.push(record)
   record
 }

@@ -33,13 +33,15 @@ test "a chair who changes nothing loses every meeting" {
 }
 
 test "a win scores more for what was left unspent, and a broken promise costs" {
-  var term = Term.new(0), sitting = Sitting.new(circle_puzzle())
+  var sitting = Sitting.new(circle_puzzle())
   arrange(edit sitting, sitting.puzzle.solution)
   sitting.bargain(4, 3)
-  expect term.bang_gavel(sitting).points() == 10 + 2 + 2
+  first = Record.of(sitting)
+  expect first.points() == 10 + 2 + 2
 
   // Ms. Vance is owed a win for B, which loses its only roll call.
-  record = term.bang_gavel(Sitting.new(circle_puzzle(term.ledger())))
-  expect record.changes[4] == :promise_broken and record.points() == -4
+  second = Record.of(Sitting.new(circle_puzzle(first.ledger)))
+  expect second.changes[4] == :promise_broken and second.points() == -4
+  term = Term { seed: 0, records: [first, second] }
   expect term.ledger().favors == 2 and term.points() == 10
 }

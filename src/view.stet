@@ -56,12 +56,18 @@ fn show_dialog(edit app: App) {
 
 fn show_screen(edit app: App, room: look.Room) {
   title = app.title()
-  match edit app.screen {
+  var screen = copy app.screen
+  match edit screen {
     :desk(desk) => {
       desk_view.show(edit desk, title, room)
+      app.update_screen(screen)
       if ui.is_pressed(:char('g')) { app.bang_gavel() }
     }
-    :chamber(chamber) => if chamber_view.show(edit chamber, title, room) { app.show_outcome() }
+    :chamber(chamber) => {
+      is_over = chamber_view.show(edit chamber, title, room)
+      app.update_screen(screen)
+      if is_over { app.show_outcome() }
+    }
     :outcome(chamber) => {
       outcome_view.show(chamber.dispute, chamber.record, title)
       if look.is_back_pressed() { app.show_roll_calls() }
