@@ -87,6 +87,14 @@ pub fn Ledger.settle(edit self, deals: Deals, supported: [Bool; seats]) -> [Chan
     (@standings[seat] == :grudge) == ((old @standings)[seat] != :square and not supported[seat])
   }
 
+  // What's reported, and scored, as a promise kept or broken is a promise that fell due today.
+  claim every seat in 0..seats {
+    spec was = (old @standings)[seat]
+    (result[seat] == :promise_kept) == (was == :owed and supported[seat])
+      and (result[seat] == :promise_broken) == (was == :owed and not supported[seat])
+      and (result[seat] == :grudge_forgiven) == (was == :grudge and supported[seat])
+  }
+
   var changes = [Change.unchanged; seats], standings = @standings, favors = Int(@favors)
   for seat in 0..seats {
     changes[seat] = change(@standings[seat], deals[seat] is not none, supported[seat])

@@ -1,4 +1,7 @@
 import ./fixtures { circle_puzzle }
+import ./ledger { Standing }
+import ./meeting { Meeting }
+import ./model
 
 // Reaches a plan by the moves that a player has.
 fn arrange(edit sitting: Sitting, plan: Plan) {
@@ -44,4 +47,74 @@ test "a win scores more for what was left unspent, and a broken promise costs" {
   expect second.changes[4] == :promise_broken and second.points() == -4
   term = Term { seed: 0, records: [first, second] }
   expect term.ledger().favors == 2 and term.points() == 10
+}
+
+// The meetings that are dealt to a chair who changes nothing.
+fn idle_meetings(seed: u32) -> List<Meeting> {
+  var term = Term.new(seed)
+  while term.open_meeting() is some(sitting) { _ = term.bang_gavel(sitting) }
+  term.records.map(record => record.puzzle.meeting)
+}
+
+test "the same seed gives the same term" {
+  seed = each<u32>(0, 1, u32.max_value())
+  expect idle_meetings(seed) == idle_meetings(seed)
+}
+
+test "no two meetings have the same rankings, in one term or in different ones" {
+  seeds: List<u32> = [0, 1, 2, 257, 65_537, 999_999]
+  meetings = seeds.flat_map(idle_meetings)
+  expect meetings.size == 36
+  for meeting in meetings {
+    expect meetings.count(other => other.rankings == meeting.rankings) == 1
+  }
+}
+
+test "the meetings come in the order of their rounds" {
+  expect idle_meetings(each(1, 2)).map(meeting => meeting.dealt.size) == [4, 5, 5, 6, 6, 6]
+}
+
+// Makes some moves at random, from the agenda as dealt or from one that wins.
+fn meddle(edit rng: random.Rng, edit sitting: Sitting) {
+  if rng.chance(0.5) { arrange(edit sitting, sitting.puzzle.solution) }
+  for _ in 0..rng.below(5) {
+    size = sitting.plan.agenda.size
+    match rng.below(4) {
+      0 => sitting.swap(rng.below(size), rng.below(size))
+      1 => sitting.sound_out(rng.below(seats)) catch _ {}
+      else => sitting.bargain(rng.below(seats), rng.below(size)) catch _ {}
+    }
+  }
+}
+
+test "the favors, debts, grudges and points of a term agree with a plain model" (seed: u32) {
+  set_time_limit(120s)
+  var rng = random.new(seed), term = Term.new(seed)
+  var standings = [Standing.square; seats], favors = 4, points = 0
+  while term.open_meeting() is some(opened) {
+    var sitting = copy opened
+    meddle(edit rng, edit sitting)
+    meeting = opened.puzzle.meeting
+    plan = sitting.plan
+    won = model.winners(meeting, plan.agenda, plan.deals)
+
+    favors -= model.cost(plan.deals)
+    sounded = meeting.is_private.count(is_set => is_set) - sitting.is_hidden.count(is_set => is_set)
+    if won.last() == some(:proposal) { points += 10 + favors + (2 - sounded) }
+    for seat in 0..seats {
+      if standings[seat] is :square {
+        if plan.deals[seat] is not none { standings[seat] = :owed }
+      } else if won.has(meeting.rankings[seat][0]) {
+        favors += model.prices[seat]
+        standings[seat] = :square
+      } else {
+        if standings[seat] is :owed { points -= 4 }
+        standings[seat] = :grudge
+      }
+    }
+
+    _ = term.bang_gavel(sitting)
+    expect term.ledger().standings == standings and term.ledger().favors == favors
+    expect term.points() == points
+  }
 }
