@@ -1,8 +1,10 @@
 // Short ways to write rankings, agendas and meetings in tests.
-import ./dealer { Puzzle }
+import random { Rng }
+import ./dealer { Puzzle, Round }
 import ./ledger { Ledger }
 import ./meeting { Meeting, Plan }
 import ./members { Seat, seats }
+import ./sitting { Sitting }
 import ./voting { Deals, Motion, Rankings, no_deals }
 
 // Reads letters such as "AB★".
@@ -42,4 +44,44 @@ pub fn circle_meeting() -> Meeting {
 pub fn circle_puzzle(ledger: Ledger = Ledger.new()) -> Puzzle {
   meeting = Meeting { ..circle_meeting(), ledger }
   Puzzle.checked(meeting, Plan { agenda: motions("ABC★") }) else panic("the circle is fair")
+}
+
+// Reaches a plan by the moves that a player has.
+pub fn arrange(edit sitting: Sitting, plan: Plan) {
+  sitting.set_decoy(plan.agenda.first_where(motion => motion.is_decoy))
+  for position, motion in plan.agenda {
+    sitting.swap(position, sitting.plan.agenda.find(motion) else panic("it's on the agenda"))
+  }
+
+  for seat in 0..seats {
+    backed = plan.deals[seat] else continue
+    if sitting.is_hidden[seat] { sitting.sound_out(seat) }
+    sitting.bargain(seat, plan.agenda.find(backed) else panic("it's on the agenda"))
+  }
+}
+
+// Makes some moves at random, from the agenda as dealt or from one that wins.
+pub fn meddle(edit rng: Rng, edit sitting: Sitting) {
+  if rng.chance(0.5) { arrange(edit sitting, sitting.puzzle.solution) }
+  for _ in 0..rng.below(5) {
+    size = sitting.plan.agenda.size
+    match rng.below(5) {
+      0 => sitting.swap(rng.below(size), rng.below(size))
+      1 => sitting.sound_out(rng.below(seats)) catch _ {}
+      2 => sitting.set_decoy(motions("XY").get(rng.below(3)))
+      else => sitting.bargain(rng.below(seats), rng.below(size)) catch _ {}
+    }
+  }
+}
+
+// A meeting of any round, as the dealer makes it, and often with debts or grudges.
+pub fn random_sitting(edit rng: Rng) -> Sitting {
+  var ledger = Ledger.new()
+  for _ in 0..2 {
+    bought = deals([(rng.below(seats), "★")])
+    if rng.chance(0.7) and ledger.can_afford(bought) { _ = ledger.settle(bought, [false; seats]) }
+  }
+
+  round = Round.all[rng.below(Round.all.size)]
+  Sitting.new(dealer.deal(edit rng, round, ledger))
 }

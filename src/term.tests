@@ -1,21 +1,7 @@
-import ./fixtures { circle_puzzle }
+import ./fixtures { arrange, circle_puzzle, meddle }
 import ./ledger { Standing }
 import ./meeting { Meeting }
 import ./model
-
-// Reaches a plan by the moves that a player has.
-fn arrange(edit sitting: Sitting, plan: Plan) {
-  sitting.set_decoy(plan.agenda.first_where(motion => motion.is_decoy))
-  for position, motion in plan.agenda {
-    sitting.swap(position, sitting.plan.agenda.find(motion) else panic("it's on the agenda"))
-  }
-
-  for seat in 0..seats {
-    backed = plan.deals[seat] else continue
-    if sitting.is_hidden[seat] { sitting.sound_out(seat) }
-    sitting.bargain(seat, plan.agenda.find(backed) else panic("it's on the agenda"))
-  }
-}
 
 test "a whole term can be won without breaking a promise" {
   var term = Term.new(each(1, 2, 3, 4))
@@ -72,19 +58,6 @@ test "no two meetings have the same rankings, in one term or in different ones" 
 
 test "the meetings come in the order of their rounds" {
   expect idle_meetings(each(1, 2)).map(meeting => meeting.dealt.size) == [4, 5, 5, 6, 6, 6]
-}
-
-// Makes some moves at random, from the agenda as dealt or from one that wins.
-fn meddle(edit rng: random.Rng, edit sitting: Sitting) {
-  if rng.chance(0.5) { arrange(edit sitting, sitting.puzzle.solution) }
-  for _ in 0..rng.below(5) {
-    size = sitting.plan.agenda.size
-    match rng.below(4) {
-      0 => sitting.swap(rng.below(size), rng.below(size))
-      1 => sitting.sound_out(rng.below(seats)) catch _ {}
-      else => sitting.bargain(rng.below(seats), rng.below(size)) catch _ {}
-    }
-  }
 }
 
 test "the favors, debts, grudges and points of a term agree with a plain model" (seed: u32) {

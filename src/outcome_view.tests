@@ -1,0 +1,79 @@
+import random
+import ./dealer { Puzzle }
+import ./disputes
+import ./fixtures { arrange, circle_meeting, circle_puzzle, deals, meddle, motions, random_sitting }
+import ./ledger { Ledger }
+import ./model
+import ./sitting { Sitting }
+
+// Returns the screen's text, with no borders at the sides and each run of spaces shortened to one.
+fn screen_for(sitting: Sitting) -> Text {
+  var session = ui.Session.new((80, 24))
+  frame = session.render((edit provider) => with ui.View = edit provider {
+    show(disputes.for_meeting(0, 0), Record.of(sitting), "Test")
+  })
+
+  expect not frame.text().contains("…")
+  frame.text().replace("│", " ").words().list().join(" ")
+}
+
+// Reads the advice as a player would.
+fn plan_on(screen: Str) -> Plan? {
+  advice = try screen.cut_text("by calling ").1
+  order = advice.cut('.').0.cut_text(" with ").0
+  var plan = Plan { agenda: motions(order.replace(" ", "")) }
+  for seat in 0..seats {
+    if advice.cut_text("{members.at(seat).title} backing ").1 is some(rest) {
+      plan.deals[seat] = motions("{rest.char_list()[0]}")[0]
+    }
+  }
+
+  plan
+}
+
+test "the advice after a defeat says who should back what" {
+  solution = Plan { agenda: motions("ABC★"), deals: deals([(0, "A"), (1, "★"), (3, "B")]) }
+  puzzle = Puzzle.checked(circle_meeting(), solution) else panic("the plan wins")
+  expect screen_for(Sitting.new(puzzle)).contains(
+    "by calling A B C ★ with Mr. Pruitt backing A and Mrs. Bloom backing ★ and Major Haddock backing B."
+  )
+}
+
+test "after a defeat or a broken promise, the plan on the screen wins honestly" (seed: u32) {
+  set_time_limit(120s)
+  var rng = random.new(seed), sitting = random_sitting(edit rng)
+  meddle(edit rng, edit sitting)
+  meeting = sitting.puzzle.meeting
+  screen = screen_for(sitting)
+  is_won = model.winners(meeting, sitting.plan.agenda, sitting.plan.deals).last() == some(:proposal)
+  expect screen.contains("Carried!") == is_won and screen.contains("Defeated") != is_won
+
+  advice = plan_on(screen)
+  expect (advice is none) == model.is_sure_and_honest(meeting, [], sitting.plan)
+  if advice is some(plan) {
+    expect model.is_sure_and_honest(meeting, [], plan)
+
+    // The player could have made those moves.
+    var retry = Sitting.new(sitting.puzzle)
+    arrange(edit retry, plan)
+    expect retry.plan == plan
+  }
+}
+
+test "the corridor says what became of each debt and grudge, and what that scored" {
+  var ledger = Ledger.new()
+  _ = ledger.settle(deals([(0, "A")]), [false; seats])
+  _ = ledger.settle(deals([(1, "A"), (4, "A")]), [false; seats])
+  var sitting = Sitting.new(circle_puzzle(ledger))
+  arrange(edit sitting, Plan { agenda: motions("ABC★") })
+  screen = screen_for(sitting)
+  expect screen.contains("Mr. Pruitt saw A win a roll call, and forgives you.")
+  expect screen.contains("Mrs. Bloom saw A win a roll call, and returns your favors.")
+  expect screen.contains("Ms. Vance was promised a win for B, and now holds a grudge.")
+  expect screen.contains("10 for carrying, 2 for what you didn't use, -4 for your broken word.")
+  expect screen.contains("Favors ●●○○")
+
+  again = screen_for(Sitting.new(circle_puzzle(Record.of(sitting).ledger)))
+  expect again.contains("Ms. Vance saw no win for B, and still holds a grudge.")
+  expect again.contains("No points.")
+}
