@@ -2,8 +2,9 @@ import random
 import extra/tui { Frame }
 import ./dealer { Puzzle }
 import ./disputes
-import ./fixtures { circle_puzzle, deals, motions }
+import ./fixtures { circle_puzzle, deals, meddle, motions, random_sitting }
 import ./ledger { Ledger }
+import ./model
 import ./sitting { Sitting }
 
 const down = "\x1b[B"
@@ -87,12 +88,11 @@ test "a debt shows whether the agenda will meet it" {
   expect type_keys(edit desk, "jl").contains("Owed a win for B ✓ met")
 }
 
-// The circle, with all but Dr. Okafor's favorite shuffled in a way that leaves it fair.
-fn reshuffled_desk(edit rng: random.Rng) -> Desk {
-  original = circle_desk()
+// The same desk, with all but this member's favorite shuffled in a way that leaves it fair.
+fn reshuffled(edit rng: random.Rng, original: Desk, seat: Seat) -> Desk {
   loop {
     var meeting = copy original.sitting.meeting()
-    rng.shuffle(edit meeting.rankings[2][1..])
+    rng.shuffle(edit meeting.rankings[seat][1..])
     if Puzzle.checked(meeting, original.sitting.puzzle.solution) is some(puzzle) {
       return Desk.new(original.dispute, Sitting.new(puzzle))
     }
@@ -100,7 +100,7 @@ fn reshuffled_desk(edit rng: random.Rng) -> Desk {
 }
 
 test "nothing on the screen depends on a hidden ranking" (seed: u32) {
-  var rng = random.new(seed), desk = circle_desk(), other = reshuffled_desk(edit rng)
+  var rng = random.new(seed), desk = circle_desk(), other = reshuffled(edit rng, circle_desk(), 2)
 
   size = each((80, 24), (120, 40))
 
@@ -113,4 +113,121 @@ test "a wide screen spells out the selected member's ranking" {
   var desk = circle_desk()
   screen = frame_after(edit desk, "4", (120, 24)).text()
   expect screen.contains("2. ★ {desk.dispute.title(:proposal)}")
+}
+
+// The text between two columns of a line on the screen.
+fn columns(line: Str, from: Size, to: Size) -> Text {
+  line.char_list()[from..to].map(char => "{char}").join("")
+}
+
+// Checks a line such as "A beats B 4–1, 2 unknown" against the roll call that it's about.
+fn check_expectation(said: Str, sitting: Sitting, holder: Motion, challenger: Motion) {
+  meeting = sitting.puzzle.meeting
+  bought = sitting.plan.deals
+  winner = model.winners(meeting, [holder, challenger], bought)[0]
+  match said.replace("?", "").replace(",", "").replace("–", " ").words().list() {
+    [ahead, verb, behind, most, least, ..] if verb == "beats" or verb == "or" => {
+      (one, other) = (motions(ahead)[0], motions(behind)[0])
+      expect [one, other] == [holder, challenger] or [other, one] == [holder, challenger]
+      (ayes, noes) = (most.to_int() else panic("no count"), least.to_int() else panic("no count"))
+      expect ayes <= model.votes_for(meeting, bought, one, other) <= seats - noes
+      expect (verb == "beats") == (ayes > 3)
+      expect ayes + noes == seats or said.contains(", {seats - ayes - noes} unknown")
+      expect seats - ayes - noes <= sitting.is_hidden.count(is_hidden => is_hidden)
+    }
+    [name, "wins", "either", "way"] => expect name == winner.letter
+    [names, "may", "survive"] => expect names.contains(winner.letter)
+    else => expect said.starts_with("any of ")
+  }
+}
+
+fn check_agenda_panel(lines: [Str], sitting: Sitting) {
+  meeting = sitting.puzzle.meeting
+  plan = sitting.plan
+  standing = [plan.agenda[0]] + model.winners(meeting, plan.agenda, plan.deals)
+  verdict = if standing.last() == some(:proposal) { "will carry" } else { "will fail" }
+  expect lines[0].contains(verdict)
+    or (lines[0].contains("might carry") and sitting.is_hidden.has(true))
+
+  rivals = Motion.all.filter(motion => meeting.rankings[0].has(motion))
+  for row, motion in plan.agenda + rivals.filter(rival => not plan.agenda.has(rival)) {
+    line = lines[2 + row]
+    expect columns(line, 4, 5) == motion.letter
+    for column, rival in rivals {
+      if rival == motion { continue }
+      mark = columns(line, 36 + 2 * column, 37 + 2 * column)
+      would_win = model.votes_for(meeting, plan.deals, motion, rival) > 3
+      expect mark == (if would_win { rival.letter } else { "·" })
+        or (mark == "?" and sitting.is_hidden.has(true))
+    }
+
+    if 0 < row < plan.agenda.size {
+      check_expectation(columns(line, 54, 78), sitting, standing[row - 1], motion)
+    }
+  }
+}
+
+fn check_member_row(line: Str, sitting: Sitting, seat: Seat) {
+  meeting = sitting.puzzle.meeting
+  plan = sitting.plan
+  ranking = meeting.rankings[seat].map(motion => motion.letter)
+  shown = columns(line, 20, 45).replace("(", " ").replace(")", " ").words().list().join(" ")
+  expect shown
+    == if sitting.is_hidden[seat] { "{ranking[0]} and won't say more" } else { ranking.join(" ") }
+
+  said = columns(line, 45, 78)
+  price = model.prices[seat]
+  debt = match meeting.ledger.standings[seat] {
+    :owed => "Owed a win for {ranking[0]}"
+    :grudge => "Grudge till a win for {ranking[0]}"
+    :square => {
+      expect said.starts_with(match plan.deals[seat] {
+        some(backed) => "Deal: backs {backed.letter} for {price} favor"
+        none => if seat == 6 { "Not for sale" } else { "Asks {price} favor" }
+      })
+
+      return
+    }
+  }
+
+  is_met = model.winners(meeting, plan.agenda, plan.deals).has(meeting.rankings[seat][0])
+  expect said.starts_with(if is_met { "{debt} ✓ met" } else { "{debt} ✗ unmet" })
+    or (said.starts_with("{debt} ? unsure") and sitting.is_hidden.has(true))
+}
+
+test "all that the desk says is true, and it's in no doubt unless someone is hidden" (seed: u32) {
+  set_time_limit(120s)
+  var rng = random.new(seed)
+  opened = random_sitting(edit rng)
+  for _ in 0..8 {
+    var sitting = copy opened
+    meddle(edit rng, edit sitting)
+    var desk = Desk.new(disputes.for_meeting(seed, 0), sitting)
+    screen = frame_after(edit desk, "j".repeat(rng.below(7))).text()
+    lines = screen.lines()
+    expect not screen.contains("…")
+
+    favors = sitting.puzzle.meeting.ledger.favors - model.cost(sitting.plan.deals)
+    expect lines[0].contains("Favors {"●".repeat(favors)}{"○".repeat(4 - favors)} ")
+    check_agenda_panel(lines[1..], sitting)
+    for seat in 0..seats { check_member_row(lines[13 + seat], sitting, seat) }
+  }
+}
+
+test "no frame of a dealt meeting depends on a ranking that's still hidden" (seed: u32) {
+  set_time_limit(120s)
+  var rng = random.new(seed)
+  var desk = Desk.new(disputes.for_meeting(seed, 0), random_sitting(edit rng))
+  secret = rng.choice(
+    List.filled_by(seats, seat => Seat(seat)).filter(seat => desk.sitting.is_hidden[seat])
+  ) else panic("someone is private")
+  var other = reshuffled(edit rng, desk, secret)
+  size = if rng.chance(0.5) { (80, 24) } else { (120, 40) }
+  for _ in 0..30 {
+    chosen = rng.choice(["j", "j", "k", "h", "l", "d", "p", "s", "r", "\t", "{secret + 1}p"])
+      else panic("there are keys")
+    if chosen == "s" and desk.seat == secret and desk.sitting.soundings_left > 0 { continue }
+    expect frame_after(edit desk, chosen, size).runs()
+      == frame_after(edit other, chosen, size).runs()
+  }
 }

@@ -60,7 +60,7 @@ pub fn arrange(edit sitting: Sitting, plan: Plan) {
   }
 }
 
-// Makes some moves at random, from the agenda as dealt or from one that wins.
+// Makes some moves at random in a new sitting, from the agenda as dealt or from one that wins.
 pub fn meddle(edit rng: Rng, edit sitting: Sitting) {
   if rng.chance(0.5) { arrange(edit sitting, sitting.puzzle.solution) }
   for _ in 0..rng.below(5) {
