@@ -2,7 +2,7 @@
 import random { Rng }
 import ./forecast
 import ./ledger { Ledger }
-import ./meeting { Meeting, Plan, soundings }
+import ./meeting { Meeting, Plan, could_be, soundings }
 import ./members { Seat, majority, seats }
 import ./solver { Means }
 import ./voting { Agenda, Deals, Motion, Ranking, Rankings, no_deals }
@@ -53,13 +53,6 @@ spec fn is_sure_win(meeting: Meeting, is_hidden: [Bool; seats], plan: Plan) -> B
         wins_honestly(rankings, meeting.ledger, plan)
       }
     }
-}
-
-// For all that the chair knows, these could be the real rankings.
-spec fn could_be(rankings: Rankings, real: Rankings, is_hidden: [Bool; seats]) -> Bool {
-  every seat in 0..seats {
-    if is_hidden[seat] { rankings[seat][0] == real[seat][0] } else { rankings[seat] == real[seat] }
-  }
 }
 
 spec fn wins_honestly(rankings: Rankings, ledger: Ledger, plan: Plan) -> Bool {

@@ -34,6 +34,20 @@ pub fn Meeting.stances(self, is_hidden: [Bool; seats]) -> Stances {
   stances
 }
 
+// What the chair knows is the same, whatever a hidden member ranks below their favorite.
+pub proof fn stances_keep_secrets(one: Meeting, other: Meeting, is_hidden: [Bool; seats]) {
+  require could_be(other.rankings, one.rankings, is_hidden)
+
+  claim one.stances(is_hidden) == other.stances(is_hidden)
+}
+
+// For all that the chair knows, these could be the real rankings.
+pub spec fn could_be(rankings: Rankings, real: Rankings, is_hidden: [Bool; seats]) -> Bool {
+  every seat in 0..seats {
+    if is_hidden[seat] { rankings[seat][0] == real[seat][0] } else { rankings[seat] == real[seat] }
+  }
+}
+
 // No price buys a member's vote for the motion that they rank last.
 pub fn Meeting.would_back(self, seat: Seat, motion: Motion) -> Bool {
   claim result == (motion != @rankings[seat][@rankings[seat].size - 1])

@@ -50,6 +50,7 @@ pub fn Sitting.new(take puzzle: Puzzle) -> Sitting {
 pub fn Sitting.meeting(self) -> read Meeting { @puzzle.meeting }
 
 pub fn Sitting.stances(self) -> Stances {
+  claim result == @puzzle.meeting.stances(@is_hidden)
   claim forecast.are_true_of(result, @puzzle.meeting.rankings)
   claim every seat in 0..seats { (result[seat] is :favors(_)) == @is_hidden[seat] }
 
@@ -151,6 +152,11 @@ pub fn Sitting.bargain(edit self, seat: Seat, position: Size) {
       and @puzzle.meeting.would_back(seat, @plan.agenda[position])
       and (@puzzle.meeting.ledger.price(seat) is some(price)
         and ((old @plan.deals)[seat] is not none or price <= (old self).favors_left())))
+
+  // A refusal doesn't give away what a hidden member ranks last.
+  claim if @is_hidden[seat] {
+    not (fails Refusal.ranks_it_last) and not (fails Refusal.too_few_favors)
+  }
 
   // This comes first, so that a refusal never gives away part of a hidden ranking.
   if @refusal_to_trade(seat) is some(refusal) { fail refusal }
