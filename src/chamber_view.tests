@@ -1,5 +1,7 @@
+import random
 import ./disputes
-import ./fixtures { circle_puzzle }
+import ./fixtures { circle_puzzle, meddle, random_sitting }
+import ./model
 import ./sitting { Sitting }
 import ./term { Record }
 
@@ -55,4 +57,64 @@ test "it says when deals have turned a roll call" {
 test "an earlier roll call can be read again" {
   screen = after_keys("    hh")
   expect screen.contains("Roll call 1 of 3") and screen.count("For ") == seats
+}
+
+// What this member's row should say, with no brackets in the ranking.
+fn expected_row(sitting: Sitting, seat: Seat, holder: Motion, challenger: Motion) -> Text {
+  meeting = sitting.puzzle.meeting
+  ranking = meeting.rankings[seat]
+  choice = model.choice(meeting, sitting.plan.deals, seat, holder, challenger)
+  other = if choice == holder { challenger } else { holder }
+  why = if sitting.plan.deals[seat] != some(choice) {
+    "ranks it {nth(ranking, choice)} and {other.letter} {nth(ranking, other)}"
+  } else if model.choice(meeting, no_deals, seat, holder, challenger) == choice {
+    "your deal; would anyway"
+  } else {
+    "your deal; prefers {other.letter}"
+  }
+
+  letters = ranking.map(motion => motion.letter).join(" ")
+  "{members.at(seat).title} {letters} For {choice.letter}: {why}"
+}
+
+fn nth(ranking: [Motion], motion: Motion) -> Text {
+  match 1 + (ranking.find(motion) else panic("it isn't ranked")) {
+    1 => "1st"
+    2 => "2nd"
+    3 => "3rd"
+    number => "{number}th"
+  }
+}
+
+test "every vote, reason and tally on the screen is the model's" (seed: u32) {
+  set_time_limit(120s)
+  var rng = random.new(seed), sitting = random_sitting(edit rng)
+  meddle(edit rng, edit sitting)
+  meeting = sitting.puzzle.meeting
+  plan = sitting.plan
+  var session = ui.Session.new((80, 24))
+  var chamber = Chamber.new(disputes.for_meeting(seed, 0), Record.of(sitting))
+  var holder = plan.agenda[0]
+  for call, winner in model.winners(meeting, plan.agenda, plan.deals) {
+    challenger = plan.agenda[call + 1]
+    session.send_keys(if call == 0 { " " } else { "  " })
+    screen = render(edit session, edit chamber).replace("(", "").replace(")", "")
+    for seat in 0..seats {
+      expect screen.contains(expected_row(sitting, seat, holder, challenger))
+    }
+
+    loser = if winner == holder { challenger } else { holder }
+    ayes = model.votes_for(meeting, plan.deals, winner, loser)
+    expect screen.contains(
+      "{holder.letter} faces {challenger.letter} {chamber.dispute.title(challenger)} {winner.letter} wins {ayes}–{seats - ayes}"
+    )
+    expect screen.contains("{chamber.dispute.title(winner)} {ayes} █")
+    expect screen.contains("{winner.letter} wins {ayes}–{seats - ayes}, and")
+
+    unbought = model.votes_for(meeting, no_deals, loser, winner)
+    expect screen.contains("Without your deals") == (unbought > 3)
+    expect unbought <= 3
+      or screen.contains("{loser.letter} would have won {unbought}–{seats - unbought}")
+    holder = winner
+  }
 }

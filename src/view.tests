@@ -1,6 +1,8 @@
 // These tests play whole terms by key, on the smallest screen unless they say otherwise.
 import ./desk { Desk }
 import ./members { seats }
+import ./model
+import ./voting { Motion, no_deals }
 
 type Player { app: App, session: ui.Session = ui.Session.new((80, 24)) }
 
@@ -39,6 +41,16 @@ fn Player.enter_solution(edit self) {
     backed = solution.deals[seat] else continue
     @select(solution.agenda.find(backed))
     _ = @press("{seat + 1}sp")
+  }
+}
+
+// Calls the motion first, with one that beats it next, so that it wins no roll call.
+fn Player.bury(edit self, motion: Motion) {
+  meeting = @desk().sitting.puzzle.meeting
+  rival = meeting.dealt.first_where(other => model.votes_for(meeting, no_deals, motion, other) <= 3)
+  for item in [motion, rival else panic("majorities run in circles")] {
+    @select(@desk().sitting.plan.agenda.find(item))
+    _ = @press("h".repeat(7))
   }
 }
 
@@ -112,7 +124,49 @@ test "a briefing says who has come to collect" {
   var player = Player { app: App.new(1) }
   _ = player.press(" 1sp")
   expect player.sit_through_votes().contains("Mr. Pruitt expects your support")
-  expect player.press(" ").contains("You promised Mr. Pruitt")
+  briefing = player.press(" ")
+  favorite = player.desk().sitting.puzzle.meeting.rankings[0][0]
+  expect briefing.contains("You promised Mr. Pruitt that their favorite, {favorite.letter},")
+}
+
+test "a broken promise follows the chair to the next meeting, and to the end of the term" {
+  var player = Player { app: App.new(1) }
+  _ = player.press(" 1sp")
+  _ = player.sit_through_votes()
+  for number in 2..=6 {
+    briefing = player.press(" ").replace("│", "").words().list().join(" ")
+    _ = player.press(" ")
+    favorite = player.desk().sitting.puzzle.meeting.rankings[0][0]
+    if number > 2 {
+      expect briefing.contains("Mr. Pruitt bears a grudge")
+      expect briefing.contains("see that {favorite.letter} wins a roll call")
+      expect player.press("1p").contains("Mr. Pruitt holds a grudge, and won't deal")
+    }
+
+    player.bury(favorite)
+    expect player.sit_through_votes().contains("holds a grudge")
+  }
+
+  expect player.press(" ").contains("Mr. Pruitt doesn't come to your leaving party.")
+}
+
+test "the desk has the rankings that the term's number gives" {
+  seed = each<u32>(1, 2)
+  opened = term.Term.new(seed).open_meeting() else panic("the term has just begun")
+  expect Player { app: App.new(seed) }.desk().sitting.puzzle == opened.puzzle
+}
+
+test "the minutes that are read after the term are those of the meeting that was chosen" {
+  var player = Player { app: App.new(1) }
+  for _ in 0..6 {
+    _ = player.press(" ")
+    _ = player.sit_through_votes()
+    _ = player.press(" ")
+  }
+
+  index = each(0..6)
+  _ = player.press("{index + 1}")
+  expect player.app.screen is :chamber(chamber) and chamber.record == player.app.term.records[index]
 }
 
 test "no keys make it panic or cut a line short" (seed: u32, choices: List<u8>) {
