@@ -45,6 +45,13 @@ test "the selected item moves, and the forecast follows it" {
   expect desk.sitting.plan.agenda == motions("BAC★") and desk.motion() == :a
 }
 
+test "the clerk says so as soon as the proposal is sure to carry" {
+  var desk = circle_desk()
+  expect type_keys(edit desk, "lll1s").contains("your proposal might carry")
+  expect type_keys(edit desk, "5p").contains("your proposal might carry")
+  expect type_keys(edit desk, "2s").contains("your proposal will carry")
+}
+
 test "a member is chosen by number or by Tab" {
   var desk = circle_desk()
   expect type_keys(edit desk, "7").contains("The vicar.")
@@ -202,6 +209,12 @@ test "all that the desk says is true, and it's in no doubt unless someone is hid
   for _ in 0..8 {
     var sitting = copy opened
     meddle(edit rng, edit sitting)
+    if rng.chance(0.5) {
+      for seat in 0..seats {
+        sitting.sound_out(seat) catch _ {}
+      }
+    }
+
     var desk = Desk.new(disputes.for_meeting(seed, 0), sitting)
     screen = frame_after(edit desk, "j".repeat(rng.below(7))).text()
     lines = screen.lines()
