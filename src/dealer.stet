@@ -79,10 +79,6 @@ proof fn privacy_keeps_wins(was: Meeting, now: Meeting, seat: Seat) {
   require can_stay_hidden(was, seat)
 
   claim can_stay_hidden(now, seat)
-
-  prove every plan: Plan {
-    if is_sure_win(was, only(seat), plan) { is_sure_win(now, only(seat), plan) }
-  }
 }
 
 fn marked(chosen: [Seat]) -> [Bool; seats] {
@@ -227,10 +223,7 @@ fn draw_ranking(edit rng: Rng, rivals: [Motion], has_grudge: Bool) -> Ranking {
   prove every motion: Motion { order.has(motion) == (motion.is_decoy or rivals.has(motion)) }
   spec before = order
   rng.shuffle(edit order[1..])
-  prove is_permutation(order[1..], before[1..])
-  prove order == [before[0]] + order[1..] and before == [before[0]] + before[1..]
-  prove every motion: Motion { order[1..].has(motion) == before[1..].has(motion) }
-  prove every motion: Motion { order.has(motion) == (motion.is_decoy or rivals.has(motion)) }
+  prove is_permutation(order[1..], before[1..])  // So the shuffle loses no motion.
   order.insert(if has_grudge { order.size } else { rng.between(1, order.size) }, :proposal)
   order
 }

@@ -163,6 +163,7 @@ pub fn any_win(stances: Stances, deals: Deals, agenda: Agenda, motion: Motion) -
 
   claim if is_all_known(stances) { result != :in_doubt }
 
+  // A motion wins a roll call just when it wins the first that it's in.
   prove every rankings: Rankings {
     if voting.has_no_repeats(agenda) {
       voting.hold_votes(rankings, deals, agenda).has_win_for(motion)
@@ -170,8 +171,6 @@ pub fn any_win(stances: Stances, deals: Deals, agenda: Agenda, motion: Motion) -
           and agenda.find(motion) is some(first)
           and voting.survivor(rankings, deals, agenda, max(first, 1)) == motion)
     }
-  } by {
-    voting.first_roll_call_decides(rankings, deals, agenda, motion)
   }
 
   position = agenda.find(motion) else return :hopeless

@@ -146,7 +146,6 @@ fn one_more_deal(
 
   var found = List<Deals>()
   for seat in reverse 0..seats {
-    invariant every later in seat..seats { fewer[later] is none }
     invariant every deals: Deals {
       if are_on_offer(meeting, stances, motions, deals)
           and last_dealer(deals) >= seat
@@ -156,9 +155,7 @@ fn one_more_deal(
     }
 
     if fewer[seat] is not none { break }
-    spec before = found
     for done, motion in motions {
-      invariant every deals in before { found.has(deals) }
       invariant every deals: Deals {
         if are_on_offer(meeting, stances, motions, deals)
             and last_dealer(deals) == seat

@@ -128,44 +128,3 @@ pub fn Minutes.has_win_for(self, motion: Motion) -> Bool {
 
   @roll_calls.any(call => call.winner == motion)
 }
-
-// A motion that's standing has been called, and has won every roll call since.
-proof fn has_stood_since_called(
-  rankings: Rankings,
-  deals: Deals,
-  agenda: Agenda,
-  calls: Int,
-  motion: Motion,
-) {
-  require has_no_repeats(agenda), 0 <= calls < agenda.size
-  require survivor(rankings, deals, agenda, calls) == motion
-
-  claim agenda.find(motion) is some(first)
-    and first <= calls
-    and every later in first..=calls { survivor(rankings, deals, agenda, later) == motion }
-
-  if calls > 0 and agenda[calls] != motion {
-    has_stood_since_called(rankings, deals, agenda, calls - 1, motion)
-  }
-}
-
-// A motion wins a roll call just when it wins the first that it's in.
-pub proof fn first_roll_call_decides(
-  rankings: Rankings,
-  deals: Deals,
-  agenda: Agenda,
-  motion: Motion,
-) {
-  require has_no_repeats(agenda)
-
-  claim hold_votes(rankings, deals, agenda).has_win_for(motion)
-    == (agenda.size > 1
-      and agenda.find(motion) is some(first)
-      and survivor(rankings, deals, agenda, max(first, 1)) == motion)
-
-  calls = hold_votes(rankings, deals, agenda).roll_calls
-  prove every i in 0..calls.size { calls[i].winner == survivor(rankings, deals, agenda, i + 1) }
-  if calls.find_where(call => call.winner == motion) is some(won) {
-    has_stood_since_called(rankings, deals, agenda, won + 1, motion)
-  }
-}
