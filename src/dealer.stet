@@ -68,6 +68,8 @@ spec fn can_stay_hidden(meeting: Meeting, seat: Seat) -> Bool {
 }
 
 fn only(seat: Seat) -> [Bool; seats] {
+  claim every other in 0..seats { result[other] == (other == seat) }
+
   var is_chosen = nobody
   is_chosen[seat] = true
   is_chosen
