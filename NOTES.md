@@ -14,7 +14,7 @@
 2. **The majority decides.** The winner of each roll call faces the next item on the agenda that I
    set, and the last one left is adopted.
 3. **I can always win, but never by doing nothing.** Each meeting can be won with the favors that I
-   hold when it opens, and the agenda as first dealt loses.
+   hold when it opens, without guessing or breaking my word, and the agenda as first dealt loses.
 4. **Nobody changes their mind behind my back.** Rankings are fixed when a meeting opens, and what
    I'm shown of them is true.
 5. **The clerk doesn't lie.** What the forecast calls certain is what happens, and it gives away

@@ -34,26 +34,64 @@ Carrying a proposal scores 10, and 1 more for each favor and sounding that's lef
 costs 4. After a defeat, you're shown a plan that would have won.
 
 ## What's proved
+The proofs are about the game's state, and about calls that return. They stop short of the screen:
+what's drawn, and which move each key makes, are only tested.
+
+**Votes**
 - A member votes for the motion that they agreed to back if it's on the floor, and otherwise never
   for the one that they rank lower. The reason that's recorded is the one that applied.
 - Each roll call goes to the majority, and its winner faces the next item on your agenda.
-- Reordering, decoys, soundings and deals change no ranking, and the gavel counts votes from the
-  rankings that the meeting was dealt with. The agenda can't lose or repeat a motion.
-- When the clerk says that your proposal will carry or will fail, it does, whatever the hidden
-  rankings are.
+
+**Your moves**
+- No key at the desk changes a ranking. The gavel counts votes from the rankings that the term dealt
+  for that meeting, on the agenda and deals that are on your desk.
+- The agenda can't lose or repeat a motion, and has one decoy at most.
+- A move leaves the rest of your plan alone. A deal changes no other deal, a sounding reveals nobody
+  else, and changing the decoy calls off just the deals to back it.
+- A deal in force is for a motion on the agenda, with a member who isn't hidden and doesn't rank it
+  last. Such a deal is accepted whenever the member is free to trade and you have the favors.
+- You can sound out two hidden members in a meeting, and no more.
+
+**The clerk**
+- When the clerk says that your proposal will carry or will fail, or that a debt will be met or
+  won't, it's right, whatever the hidden rankings are. Each side gets at least the votes that it
+  counts. With nobody hidden, it's never in doubt.
+- What the clerk is told doesn't depend on what a hidden member ranks below their favorite, and a
+  hidden member never refuses a deal for ranking its motion last.
+
+**Favors**
 - You can't spend favors that you don't hold, and none is lost or made. Every deal leaves a debt.
   A member holds a grudge just when they were waiting for their favorite to win a roll call and it
   didn't.
+- Each meeting opens with the favors, debts and grudges that the last one left, and its record is
+  never changed afterward.
+
+**The meetings that you're dealt**
+- Every member ranks every motion that could be called, with an amendment first. One who holds a
+  grudge ranks your proposal last.
+- Three members at most hide their rankings, and none who is owed support or holds a grudge.
 
 ## What's checked as it runs
-Before a meeting opens, the dealer plays out a plan that has to win with the favors that you hold,
-and the agenda as dealt, which has to lose. It's proved that no meeting skips that check.
+The dealer draws meetings at random, and opens only one that passes these checks. It's proved that
+no meeting skips them, and that passing them means what's said here.
+- The agenda as dealt loses. So does moving your proposal to the end of it, whatever votes you buy
+  for the proposal.
+- Whichever two members you sound out, some plan that you can afford is sure to win and to keep your
+  promises.
+- The plan that's saved to show you after a defeat is allowed, wins and keeps your promises.
+
+The search for those plans isn't proved. If it ever gave a bad one, the dealer would panic.
 
 ## What's only tested
+The tests judge the game by a separate model of the votes, in src/model.tests.
 - That the dealer always finds such a meeting. It's tried for every meeting of the term, in each of
-  the 85 states that the debts and grudges can reach, and judged by a separate model of the votes.
-- That its plan can be entered from the keyboard and keeps your promises, and that there's a sure
-  win whichever two members you sound out.
-- That majorities run in circles, and that your proposal beats one amendment at most.
-- The clerk's vote counts, its word on your promises, and that it's never in doubt when all is known.
-- The score, and all that's on the screen, including that it gives away no hidden ranking.
+  the 85 states that the debts and grudges can reach, and on random seeds.
+- In those same meetings, that majorities run in circles, that your proposal beats one amendment at
+  most, that at least two members hide their rankings, and that no easier means would win than those
+  that NOTES.md gives.
+- That the dealer's plan can be entered from the keyboard.
+- That the same seed gives the same term, and that other seeds give other rankings.
+- The score and the members' prices, over random terms.
+- All that's on the screen. On random meetings, the forecast, the rankings, each vote and its reason,
+  and the advice after a defeat are read back and compared with the model, and no frame of the desk
+  may depend on a hidden ranking.
