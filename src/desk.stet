@@ -16,6 +16,13 @@ pub type Desk {
   pub readonly notice: Text = opening_advice,
 }
   claim every method { @sitting.puzzle == old @sitting.puzzle }
+  // A sounding is final.
+  claim every method { @sitting.soundings_left <= old @sitting.soundings_left }
+  claim every method {
+    every seat in 0..seats {
+      (old @sitting.is_hidden)[seat] or not @sitting.is_hidden[seat]
+    }
+  }
 
 pub fn Desk.new(take dispute: Dispute, take sitting: Sitting) -> Desk { Desk { dispute, sitting } }
 

@@ -32,6 +32,9 @@ pub fn show(edit desk: Desk, title: Str, room: Room) {
   // No key changes a ranking, or swaps the meeting for another.
   claim desk.sitting.puzzle == old desk.sitting.puzzle
 
+  // Nor does any key give a sounding back.
+  claim desk.sitting.soundings_left <= old desk.sitting.soundings_left
+
   sitting = desk.sitting
   look.header(
     title,
