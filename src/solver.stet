@@ -109,11 +109,15 @@ pub fn possible_deals(
   var found = List<Deals>()
   smaller = possible_deals(meeting, stances, motions, count - 1)
   for done, fewer in smaller {
-    invariant every earlier in smaller[..done] {
-      every deals in one_more_deal(meeting, stances, motions, earlier) { found.has(deals) }
+    invariant every deals: Deals {
+      if are_on_offer(meeting, stances, motions, deals)
+          and last_dealer(deals) >= 0
+          and smaller[..done].has(without_last_deal(deals)) {
+        found.has(deals)
+      }
     }
 
-    found.extend(one_more_deal(meeting, stances, motions, fewer))
+    add_one_more(edit found, meeting, stances, motions, fewer)
   }
 
   prove every deals: Deals {
@@ -123,28 +127,29 @@ pub fn possible_deals(
   } by {
     last_deal_can_go(meeting, stances, motions, deals)
     prove smaller.has(without_last_deal(deals))
-    prove one_more_deal(meeting, stances, motions, without_last_deal(deals)).has(deals)
   }
 
   found
 }
 
-// Each set is made once, by adding its members in the order that they sit.
-fn one_more_deal(
+// Adds the sets that have one more deal than `fewer`. Each is made once, by adding its members in
+// the order that they sit.
+fn add_one_more(
+  edit found: List<Deals>,
   meeting: Meeting,
   stances: Stances,
   motions: [Motion],
   fewer: Deals,
-) -> List<Deals> {
+) {
+  claim every deals in old found { found.has(deals) }
   claim every deals: Deals {
     if are_on_offer(meeting, stances, motions, deals)
         and last_dealer(deals) >= 0
         and without_last_deal(deals) == fewer {
-      result.has(deals)
+      found.has(deals)
     }
   }
 
-  var found = List<Deals>()
   for seat in reverse 0..seats {
     invariant every deals: Deals {
       if are_on_offer(meeting, stances, motions, deals)
@@ -172,8 +177,6 @@ fn one_more_deal(
       if is_open and meeting.ledger.can_afford(deals) { found.push(deals) }
     }
   }
-
-  found
 }
 
 // The last seat that has a deal, or -1.
