@@ -126,7 +126,6 @@ pub fn possible_deals(
     }
   } by {
     last_deal_can_go(meeting, stances, motions, deals)
-    prove smaller.has(without_last_deal(deals))
   }
 
   found
