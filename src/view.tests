@@ -115,6 +115,18 @@ test "quitting in the middle of a term asks first" {
   expect player.session.has_quit()
 }
 
+test "quitting during the last meeting's roll calls asks first" {
+  var player = Player { app: App.new(1) }
+  for _ in 0..5 {
+    _ = player.press(" ")
+    _ = player.sit_through_votes()
+    _ = player.press(" ")
+  }
+
+  expect player.press(" g").contains("Meeting 6 of 6")
+  expect player.press("q").contains("Resign the chair?") and not player.session.has_quit()
+}
+
 test "q works while the help or a briefing is open" {
   var player = Player { app: App.new(1) }
   expect player.press(each("q", " ?q")).contains("Resign the chair?")
