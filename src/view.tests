@@ -127,6 +127,29 @@ test "quitting during the last meeting's roll calls asks first" {
   expect player.press("q").contains("Resign the chair?") and not player.session.has_quit()
 }
 
+// Tries the keys on a copy of the game, which leaves this one as it was.
+fn Player.would_quit(self, keys: Str) -> Bool {
+  var twin = Player { app: @app }
+  _ = twin.press(keys)
+  twin.session.has_quit()
+}
+
+test "on every screen, q asks first until the player has seen the term's score and number" {
+  var player = Player { app: App.new(1) }, has_seen_score = false
+  keys = each("q", "?q")
+
+  // This plays a term, reads a meeting's minutes, and begins another term.
+  for key in (" g" + "l".repeat(12) + " ").repeat(6).char_list() + "6lllll n g".char_list() {
+    screen = player.press("{key}")
+    if screen.contains("You carried") and screen.contains("Term 1 ") { has_seen_score = true }
+    if screen.contains("You propose:") { has_seen_score = false }
+    expect player.would_quit(keys) == has_seen_score
+    expect player.would_quit(keys + "y")
+  }
+
+  expect player.app.term.records.size == 1
+}
+
 test "q works while the help or a briefing is open" {
   var player = Player { app: App.new(1) }
   expect player.press(each("q", " ?q")).contains("Resign the chair?")
