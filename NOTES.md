@@ -37,4 +37,5 @@
 - Moving the proposal to the end of the dealt agenda, and buying votes for it, is never enough.
 - From the third meeting three members hide their rankings, or two if the dealer finds no such
   meeting that can be won without guessing.
+- Quitting asks first, until I've reached the review that gives the term's score and number.
 - The same seed and the same moves give the same term.

@@ -14,6 +14,9 @@ pub type App {
   // Which meeting is on the screen, counting from 0.
   pub readonly index: Size,
   pub readonly screen: Screen,
+  // The player has reached the review, with the score and the term's number, so quitting loses
+  // nothing.
+  pub readonly is_finished: Bool = false,
   // The last is the one that's showing.
   pub dialogs: List<Dialog>,
 }
@@ -73,6 +76,8 @@ pub fn App.adjourn(edit self) {
   if @screen is :desk(_) {
     @index = @term.records.size
     @dialogs.push(:briefing)
+  } else {
+    @is_finished = true
   }
 }
 
@@ -84,6 +89,3 @@ pub fn App.read_minutes(edit self, index: Size) {
   @index = index
   @screen = :chamber(chamber)
 }
-
-// Once the term is over, quitting loses nothing.
-pub fn App.is_finished(self) -> Bool { @term.records.size == Round.all.size }

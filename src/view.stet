@@ -36,7 +36,7 @@ pub fn show(edit app: App) {
 }
 
 fn quit(edit app: App) {
-  if app.is_finished() or app.dialogs.has(:confirm_quit) {
+  if app.is_finished or app.dialogs.has(:confirm_quit) {
     ui.quit()
   } else {
     app.dialogs.push(:confirm_quit)
