@@ -219,3 +219,9 @@ test "a screen of any size can be drawn, and the game waits on one that's too sm
   _ = session.render((edit provider) => with ui.View = edit provider { show(edit app) })
   expect (app.screen is :chamber(_)) == (columns >= 80 and rows >= 24)
 }
+
+test "a terminal that's too small says so from the start, when the help is open" {
+  var player = Player { app: App.new(1), session: ui.Session.new((70, 20)) }
+  player.app.dialogs.push(:help)
+  expect player.press("").contains("Please enlarge the terminal.")
+}
