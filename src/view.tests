@@ -1,4 +1,5 @@
 // These tests play whole terms by key, on the smallest screen unless they say otherwise.
+import random
 import ./desk { Desk }
 import ./members { seats }
 import ./model
@@ -224,4 +225,43 @@ test "a terminal that's too small says so from the start, when the help is open"
   var player = Player { app: App.new(1), session: ui.Session.new((70, 20)) }
   player.app.dialogs.push(:help)
   expect player.press("").contains("Please enlarge the terminal.")
+}
+
+const small_notice = "The committee needs a room of at least 80 by 24. Please enlarge the terminal."
+
+test "too small a terminal shows just the notice, and the game waits as it was" (seed: u32) {
+  var rng = random.new(seed), player = Player { app: App.new(1) }
+  for _ in 0..8 {
+    player.session.resize((80, 24))
+    _ = player.press(random_keys(edit rng))
+    before = player.app
+    screen = player.press("")
+
+    is_narrow = rng.chance(0.5)
+    player.session.resize(
+      if is_narrow {
+        (rng.between(20, 79), rng.between(6, 60))
+      } else {
+        (rng.between(20, 200), rng.between(6, 23))
+      }
+    )
+
+    expect player.press("") == small_notice
+    player.session.advance(1m)
+    expect player.press(random_keys(edit rng)) == small_notice and player.app == before
+
+    // The player can still leave, or think better of it.
+    expect player.press("q").contains("y resign") and player.press("n") == small_notice
+    player.session.resize((80, 24))
+    expect player.press("") == screen
+  }
+
+  player.session.resize((79, 23))
+  _ = player.press("qy")
+  expect player.session.has_quit()
+}
+
+fn random_keys(edit rng: random.Rng) -> Text {
+  keys = "jlhd1sprg?  \r"
+  List.filled_by(rng.below(6), _ => "{Char(keys[rng.below(keys.size)])}").join("")
 }
