@@ -38,4 +38,5 @@
 - From the third meeting three members hide their rankings, or two if the dealer finds no such
   meeting that can be won without guessing.
 - Quitting asks first, until I've reached the review that gives the term's score and number.
+- On a terminal that's too small, the game says so and waits as it was. I can still quit.
 - The same seed and the same moves give the same term.

@@ -17,15 +17,17 @@ pub fn show(edit app: App) {
   ui.with_size((columns, rows) => {
     if columns >= min_columns and rows >= min_rows {
       show_screen(edit app, look.room(columns, rows))
+      if ui.is_pressed(:char('?')) { app.dialogs.push(:help) }
+      show_dialog(edit app)
     } else {
       ui.text(
         "The committee needs a room of at least {min_columns} by {min_rows}. Please enlarge the terminal."
       )
+
+      // Any other dialog would cover that notice, so it waits with the rest of the game.
+      if app.dialogs.last() == some(:confirm_quit) { show_dialog(edit app) }
     }
   })
-
-  if ui.is_pressed(:char('?')) { app.dialogs.push(:help) }
-  show_dialog(edit app)
 
   // An open dialog would keep this key to itself.
   ui.intercept_keys(event => {

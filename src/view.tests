@@ -7,11 +7,14 @@ import ./voting { Motion, no_deals }
 
 type Player { app: App, session: ui.Session = ui.Session.new((80, 24)) }
 
+fn Player.screen_after(edit self, keys: Str) -> Text {
+  @session.send_keys(keys, uses_alt: false)
+  @session.render((edit provider) => with ui.View = edit provider { show(edit @app) }).text()
+}
+
 // Returns the screen's text, with each run of spaces shortened to one.
 fn Player.press(edit self, keys: Str) -> Text {
-  @session.send_keys(keys, uses_alt: false)
-  frame = @session.render((edit provider) => with ui.View = edit provider { show(edit @app) })
-  screen = frame.text()
+  screen = @screen_after(keys)
 
   // A line that's cut short ends in an ellipsis, which the game's own text never has.
   expect not screen.contains("…")
@@ -250,8 +253,8 @@ test "too small a terminal shows just the notice, and the game waits as it was" 
     player.session.advance(1m)
     expect player.press(random_keys(edit rng)) == small_notice and player.app == before
 
-    // The player can still leave, or think better of it.
-    expect player.press("q").contains("y resign") and player.press("n") == small_notice
+    // The player can still leave, or think better of it. The question may not fit whole.
+    expect player.screen_after("q").contains("y resign") and player.press("n") == small_notice
     player.session.resize((80, 24))
     expect player.press("") == screen
   }
