@@ -183,13 +183,14 @@ fn affordable(needs: Means, ledger: Ledger) -> Means {
 
 fn all_seats() -> List<Seat> { List.filled_by(seats, seat => Seat(seat)) }
 
-// Every member ranks all that could be called, with an amendment first. A grudge puts the proposal
-// last.
+// Every member ranks all that could be called, once each, with an amendment first. A grudge puts
+// the proposal last.
 spec fn has_sound_rankings(meeting: Meeting) -> Bool {
   every seat, ranking in meeting.rankings {
     (every motion: Motion {
       ranking.has(motion) == (motion.is_decoy or meeting.dealt.has(motion))
     })
+      and (every motion: Motion { ranking.count_of(motion) <= 1 })
       and ranking[0] != :proposal
       and not ranking[0].is_decoy
       and (meeting.ledger.standings[seat] != :grudge or ranking[ranking.size - 1] == :proposal)
@@ -215,6 +216,10 @@ fn draw_meeting(edit rng: Rng, round: Round, ledger: Ledger) -> Meeting {
 fn draw_ranking(edit rng: Rng, rivals: [Motion], has_grudge: Bool) -> Ranking {
   claim every motion: Motion {
     result.has(motion) == (motion == :proposal or motion.is_decoy or rivals.has(motion))
+  }
+
+  claim every motion: Motion {
+    result.count_of(motion) == rivals.count_of(motion) + Int(motion == :proposal or motion.is_decoy)
   }
 
   claim rivals.has(result[0])
