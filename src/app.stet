@@ -28,12 +28,15 @@ pub spec fn belongs_to(screen: Screen, term: Term) -> Bool {
 }
 
 pub fn App.new(seed: u32) -> App {
+  claim result.screen is :desk(desk) and desk.sitting.is_untouched()
+
   term = Term.new(seed)
   App { index: 0, screen: next_screen(term), term, dialogs: [:briefing] }
 }
 
 fn next_screen(term: Term) -> Screen {
   claim belongs_to(result, term)
+  claim if result is :desk(desk) { desk.sitting.is_untouched() }
 
   sitting = term.open_meeting() else return :review
   :desk(Desk.new(disputes.for_meeting(term.seed, term.records.size), sitting))
@@ -72,6 +75,8 @@ pub fn App.show_roll_calls(edit self) {
 
 // Opens the next meeting, or else the review of the term.
 pub fn App.adjourn(edit self) {
+  claim if @screen is :desk(desk) { desk.sitting.is_untouched() }
+
   @screen = next_screen(@term)
   if @screen is :desk(_) {
     @index = @term.records.size

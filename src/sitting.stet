@@ -39,9 +39,15 @@ pub type Refusal =
   | ranks_it_last
   | too_few_favors
 
+// The agenda is as it was dealt, with no deals, and the chair has both soundings.
+pub spec fn Sitting.is_untouched(self) -> Bool {
+  @plan == Plan { agenda: @puzzle.meeting.dealt }
+    and @is_hidden == @puzzle.meeting.is_private
+    and @soundings_left == 2
+}
+
 pub fn Sitting.new(take puzzle: Puzzle) -> Sitting {
-  claim result.puzzle == puzzle and result.plan == Plan { agenda: puzzle.meeting.dealt }
-  claim result.is_hidden == puzzle.meeting.is_private
+  claim result.puzzle == puzzle and result.is_untouched()
 
   plan = Plan { agenda: puzzle.meeting.dealt }
   Sitting { plan, is_hidden: puzzle.meeting.is_private, soundings_left: soundings, puzzle }

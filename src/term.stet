@@ -70,7 +70,7 @@ pub fn Term.points(self) -> Int { @records.sum(record => record.points()) }
 pub fn Term.open_meeting(self) -> Sitting? {
   claim (result is none) == (@records.size >= Round.all.size)
   claim if result is some(opened) { opened.puzzle.meeting.ledger == @ledger() }
-  claim if result is some(opened) { dealer.is_fair(opened.puzzle) }
+  claim if result is some(opened) { dealer.is_fair(opened.puzzle) and opened.is_untouched() }
 
   round = try Round.all.get(@records.size)
   var rng = random.stream(@seed, @records.size)
