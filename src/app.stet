@@ -21,10 +21,21 @@ pub type App {
   pub dialogs: List<Dialog>,
 }
   claim belongs_to(@screen, @term)
+  // Only the gavel leads away from the desk, so a meeting can't be opened again for its soundings.
+  claim every method {
+    carries_on(old @screen, @screen) or @term.records.size > old @term.records.size
+  }
 
 // A desk always has the meeting that the term opened, so no other can reach the gavel.
 pub spec fn belongs_to(screen: Screen, term: Term) -> Bool {
   if screen is :desk(desk) { term.has_opened(desk.sitting) }
+}
+
+// A player who was at the desk is still there, and has had no sounding back.
+pub spec fn carries_on(was: Screen, now: Screen) -> Bool {
+  if was is :desk(before) {
+    now is :desk(after) and after.sitting.soundings_left <= before.sitting.soundings_left
+  }
 }
 
 pub fn App.new(seed: u32) -> App {
@@ -48,7 +59,7 @@ pub fn App.title(self) -> Text {
 
 // Keeps what the player has done on the screen.
 pub fn App.update_screen(edit self, take screen: Screen) {
-  proved require belongs_to(screen, @term)
+  proved require belongs_to(screen, @term), carries_on(@screen, screen)
 
   @screen = screen
 }
@@ -75,6 +86,8 @@ pub fn App.show_roll_calls(edit self) {
 
 // Opens the next meeting, or else the review of the term.
 pub fn App.adjourn(edit self) {
+  proved require @screen is not :desk(_)
+
   claim if @screen is :desk(desk) { desk.sitting.is_untouched() }
 
   @screen = next_screen(@term)
@@ -88,6 +101,7 @@ pub fn App.adjourn(edit self) {
 
 pub fn App.read_minutes(edit self, index: Size) {
   require index < @term.records.size
+  proved require @screen is :review
 
   var chamber = Chamber.new(disputes.for_meeting(@term.seed, index), @term.records[index])
   chamber.hear_everything()
