@@ -7,6 +7,14 @@
 - The spec wants grudges, and also wants every vote to follow from preferences and deals. So a
   grudge never overrides a vote. It shows in the ranking that the member openly brings to the next
   meeting, which has your proposal last.
+- Should a promise be allowed at the last meeting? The spec trades a vote for support "at a later
+  meeting", and there is none. Here the deal is made and paid for, the screen still speaks of the
+  next meeting, and the debt never falls due. Without such deals, the last meeting would have to be
+  dealt so that it needs none.
+- Should being short of favors make meetings simpler? Each has to be winnable with the favors in
+  hand, so a chair who has lost them all to grudges is dealt meetings that a decoy wins, and usually
+  with two hidden members and not three. The only lasting cost of a broken promise is in the score.
+  The alternative is a harder kind of meeting that needs no deals.
 
 ## Rules that must always hold
 1. **No vote comes from nowhere.** A member votes for the motion that they've agreed to back, and

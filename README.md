@@ -30,8 +30,8 @@ You begin with four favors, and a deal takes one to three. See that the member's
 call at the next meeting, and you get them back. Otherwise the member holds a grudge: they keep the
 favors, won't deal, and rank your proposals last, until a favorite of theirs does win one.
 
-Carrying a proposal scores 10, and 1 more for each favor and sounding that's left. A broken promise
-costs 4. After a defeat, you're shown a plan that would have won.
+Carrying a proposal scores 10, and 1 more for each favor and sounding that's left when you bang the
+gavel. A broken promise costs 4. After a defeat, you're shown a plan that would have won.
 
 ## What's proved
 The proofs are about the game's state, and about calls that return. They stop short of the screen:
@@ -43,6 +43,8 @@ what's drawn, and which move each key makes, are only tested.
 - Each roll call goes to the majority, and its winner faces the next item on your agenda.
 
 **Your moves**
+- Each meeting opens on the agenda as dealt, with no deals and both soundings. Only the gavel ends
+  it.
 - No key at the desk changes a ranking. The gavel counts votes from the rankings that the term dealt
   for that meeting, on the agenda and deals that are on your desk.
 - The agenda can't lose or repeat a motion, and has one decoy at most.
@@ -67,8 +69,8 @@ what's drawn, and which move each key makes, are only tested.
   never changed afterward.
 
 **The meetings that you're dealt**
-- Every member ranks every motion that could be called, with an amendment first. One who holds a
-  grudge ranks your proposal last.
+- Every member ranks every motion that could be called, once each, with an amendment first. One who
+  holds a grudge ranks your proposal last.
 - Three members at most hide their rankings, and none who is owed support or holds a grudge.
 
 ## What's checked as it runs
@@ -76,8 +78,8 @@ The dealer draws meetings at random, and opens only one that passes these checks
 no meeting skips them, and that passing them means what's said here.
 - The agenda as dealt loses. So does moving your proposal to the end of it, whatever votes you buy
   for the proposal.
-- Whichever two members you sound out, some plan that you can afford is sure to win and to keep your
-  promises.
+- Whichever two hidden members you sound out, some plan that you can afford is sure to win and to
+  keep your promises.
 - The plan that's saved to show you after a defeat is allowed, wins and keeps your promises.
 
 The search for those plans isn't proved. If it ever gave a bad one, the dealer would panic.
@@ -92,6 +94,8 @@ The tests judge the game by a separate model of the votes, in src/model.tests.
 - That the dealer's plan can be entered from the keyboard.
 - That the same seed gives the same term, and that other seeds give other rankings.
 - The score and the members' prices, over random terms.
+- That quitting asks first until you've seen your score, and that the game waits on a terminal
+  that's too small.
 - All that's on the screen. On random meetings, the forecast, the rankings, each vote and its reason,
   and the advice after a defeat are read back and compared with the model, and no frame of the desk
   may depend on a hidden ranking.
