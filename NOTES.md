@@ -13,8 +13,8 @@
   dealt so that it needs none.
 - Should being short of favors make meetings simpler? Each has to be winnable with the favors in
   hand, so a chair who has lost them all to grudges is dealt meetings that a decoy wins, and usually
-  with two hidden members and not three. The only lasting cost of a broken promise is in the score.
-  The alternative is a harder kind of meeting that needs no deals.
+  with two hidden members and not three. So breaking promises costs points, but makes the puzzles
+  smaller. The alternative is a harder kind of meeting that needs no deals.
 
 ## Rules that must always hold
 1. **No vote comes from nowhere.** A member votes for the motion that they've agreed to back, and
