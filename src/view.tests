@@ -65,6 +65,32 @@ fn Player.sit_through_votes(edit self) -> Text {
   screen
 }
 
+// From a briefing, bangs the gavel on each agenda as dealt, and goes on to what follows.
+fn Player.pass_meetings(edit self, count: Int) {
+  for _ in 0..count {
+    _ = @press(" ")
+    _ = @sit_through_votes()
+    _ = @press(" ")
+  }
+}
+
+// The title and the words of the box that's open, without the screen around it.
+fn Player.dialog(edit self) -> Text {
+  rows = @screen_after("").lines().map(line => line.char_list())
+
+  // Panels begin at the screen's left edge, and a box doesn't.
+  top = rows.find_where(row => row.find_last_where(char => char == '╭') is some(at) and at > 0)
+    else panic("no box is open")
+  left = rows[top].find_last_where(char => char == '╭') else panic("it has a corner")
+  width = rows[top][left..].find('╮') else panic("it has another")
+  height = rows[top..].find_where(row => row[left] == '╰') else panic("it has a bottom")
+  inside = rows[top..top + height].map(row => {
+    row[left + 1..left + width].map(char => "{char}").join("")
+  })
+
+  inside.join(" ").replace("─", "").words().list().join(" ")
+}
+
 test "a term can be won from the keyboard" {
   var player = Player { app: App.new(each(1, 2, 3)) }, screen = ""
   player.session.resize(each((80, 24), (80, 40), (120, 24), (200, 60)))
@@ -91,12 +117,7 @@ test "a defeat shows a way that would have won" {
 
 test "after the term, its minutes can be read and another begun" {
   var player = Player { app: App.new(1) }
-  for _ in 0..6 {
-    _ = player.press(" ")
-    _ = player.sit_through_votes()
-    _ = player.press(" ")
-  }
-
+  player.pass_meetings(6)
   expect player.press("").contains("You carried 0 of 6 proposals, for 0 points.")
   screen = player.press("2")
   expect screen.contains("Meeting 2 of 6") and screen.count("For ") == seats
@@ -121,12 +142,7 @@ test "quitting in the middle of a term asks first" {
 
 test "quitting during the last meeting's roll calls asks first" {
   var player = Player { app: App.new(1) }
-  for _ in 0..5 {
-    _ = player.press(" ")
-    _ = player.sit_through_votes()
-    _ = player.press(" ")
-  }
-
+  player.pass_meetings(5)
   expect player.press(" g").contains("Meeting 6 of 6")
   expect player.press("q").contains("Resign the chair?") and not player.session.has_quit()
 }
@@ -189,6 +205,47 @@ test "a broken promise follows the chair to the next meeting, and to the end of 
   expect player.press(" ").contains("Mr. Pruitt doesn't come to your leaving party.")
 }
 
+test "a promise at the last meeting is left to the chair's successor" {
+  var player = Player { app: App.new(1) }
+  for _ in 0..5 {
+    expect not player.dialog().contains("successor")
+    player.pass_meetings(1)
+  }
+
+  briefing = player.dialog()
+  desk = player.press(" 1p")
+  expect desk.contains("Mr. Pruitt will back C today") and desk.contains("Favors ●●●○")
+  outcome = player.sit_through_votes()
+  expect outcome.contains("Resolved: B ")
+  for screen in [briefing, desk, outcome] { expect not screen.contains("next meeting") }
+  expect briefing.contains(left_to_successor)
+  expect desk.contains("today, and your successor will owe them the support.")
+  expect outcome.contains("Mr. Pruitt expects the support that your successor will owe.")
+
+  // The minutes say the same after the term.
+  expect player.press(" ").contains("Mr. Pruitt will be calling on your successor.")
+  expect player.press("6     ") == outcome
+}
+
+const left_to_successor =
+  "A promise made today is left to your successor, and its favors won't come back."
+
+test "a promise at the fifth meeting falls due at the last" {
+  var player = Player { app: App.new(1) }
+  player.pass_meetings(4)
+  expect player.press(" 1p").contains("will win a roll call at the next meeting.")
+  expect player.sit_through_votes().contains("Mr. Pruitt expects your support at the next meeting.")
+
+  _ = player.press(" ")
+  briefing = player.dialog()
+  expect briefing.contains("You promised Mr. Pruitt that their favorite, C, would win a roll call")
+  expect player.press(" ").contains("Favors ●●●○")
+  outcome = player.sit_through_votes()
+  expect outcome.contains("Mr. Pruitt saw C win a roll call, and returns your favors.")
+  expect outcome.contains("Favors ●●●●")
+  expect briefing.contains(left_to_successor)
+}
+
 test "the desk has the rankings that the term's number gives" {
   seed = each<u32>(1, 2)
   opened = term.Term.new(seed).open_meeting() else panic("the term has just begun")
@@ -197,12 +254,7 @@ test "the desk has the rankings that the term's number gives" {
 
 test "the minutes that are read after the term are those of the meeting that was chosen" {
   var player = Player { app: App.new(1) }
-  for _ in 0..6 {
-    _ = player.press(" ")
-    _ = player.sit_through_votes()
-    _ = player.press(" ")
-  }
-
+  player.pass_meetings(6)
   index = each(0..6)
   _ = player.press("{index + 1}")
   expect player.app.screen is :chamber(chamber) and chamber.record == player.app.term.records[index]
