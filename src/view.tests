@@ -246,6 +246,63 @@ test "a promise at the fifth meeting falls due at the last" {
   expect briefing.contains(left_to_successor)
 }
 
+// A few keys for the desk, which often make a deal.
+fn random_move(edit rng: random.Rng) -> Text {
+  member = rng.between(1, seats)
+  rng.choice<Text>(["j", "l", "h", "d", "{member}p", "{member}sp", "j{member}sp"])
+    else panic("there are moves")
+}
+
+// Whom the screen expects to pay a debt: the chair at a later meeting, or the chair's successor.
+fn check_who_owes(screen: Str, is_last: Bool, new_promises: Int) {
+  said = screen.replace("│", " ").lower_ascii().words().list().join(" ")
+  of_next = said.count("next meeting") + said.count("later meeting")
+  expect (of_next, said.count("successor"))
+    == if is_last { (0, new_promises) } else { (new_promises, 0) }
+}
+
+test "a promise is said to be for the next meeting just when one is then held" (seed: u32) {
+  set_time_limit(120s)
+  var rng = random.new(seed), player = Player { app: App.new(seed) }, outcomes = List<Text>()
+  while player.app.screen is :desk(_) {
+    briefing = player.dialog()
+
+    // Each screen of this meeting, with how many new promises it should tell of.
+    var seen: List<(Text, Int)> = [(player.press(" "), 0)]
+    for _ in 0..6 {
+      // Selecting a member clears the notice.
+      _ = player.press("1")
+      before = player.desk().sitting.plan.deals
+      screen = player.press(random_move(edit rng))
+      after = player.desk().sitting.plan.deals
+      seat = player.desk().seat
+      seen.push((screen, Int(after[seat] is not none and after[seat] != before[seat])))
+    }
+
+    promises = model.size(player.desk().sitting.plan.deals)
+    var screen = player.press("g")
+    while player.app.screen is :chamber(_) {
+      seen.push((screen, 0))
+      screen = player.press(" ")
+    }
+
+    seen.push((screen, promises))
+    outcomes.push(screen)
+
+    // Only now does the player find out whether there's another meeting.
+    is_last = player.press(" ").contains("The end of your term")
+    for (text, count) in seen { check_who_owes(text, is_last, count) }
+    check_who_owes(briefing, is_last, Int(is_last))
+    expect briefing.contains(left_to_successor) == is_last
+  }
+
+  expect not player.press("").contains("next meeting")
+  for index, outcome in outcomes {
+    expect player.press("{index + 1}" + "l".repeat(7)) == outcome
+    _ = player.press(" ")
+  }
+}
+
 test "the desk has the rankings that the term's number gives" {
   seed = each<u32>(1, 2)
   opened = term.Term.new(seed).open_meeting() else panic("the term has just begun")
