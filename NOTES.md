@@ -7,10 +7,6 @@
 - The spec wants grudges, and also wants every vote to follow from preferences and deals. So a
   grudge never overrides a vote. It shows in the ranking that the member openly brings to the next
   meeting, which has your proposal last.
-- Should a promise be allowed at the last meeting? The spec trades a vote for support "at a later
-  meeting", and there is none. Here the deal is made and paid for, the screen still speaks of the
-  next meeting, and the debt never falls due. Without such deals, the last meeting would have to be
-  dealt so that it needs none.
 - Should being short of favors make meetings simpler? Each has to be winnable with the favors in
   hand, so a chair who has lost them all to grudges is dealt meetings that a decoy wins, and usually
   with two hidden members and not three. So breaking promises costs points, but makes the puzzles
@@ -29,6 +25,7 @@
    nothing that I haven't found out.
 6. **My favors add up.** I can't spend a favor that I don't hold. One that I've spent stays with
    that member, as a debt or a grudge, until I've given them my support.
+7. **No promise is for a meeting that won't be held.** The game never tells me that I've made one.
 
 ## Other rules
 - Nobody ranks the proposal or a decoy first.
@@ -37,7 +34,9 @@
 - Each member makes one deal at most in a meeting, and none while they're owed support.
 - Swapping or withdrawing a decoy calls off the deals to back it.
 - A deal is paid for even if it changes no vote, and even if the proposal fails.
-- A deal at the last meeting costs its favors, and so their points, but its debt never falls due.
+- A deal at the last meeting is allowed at the usual price. Its debt is left to my successor, so its
+  favors and their points don't come back. That meeting's briefing, desk, corridor and minutes say
+  so. The help is the same at every meeting.
 - Members who are owed support, or hold a grudge, don't hide their rankings.
 - With everything known, the first meeting can be won by reordering. The second and fourth take a
   decoy or a deal, the third and fifth a deal, and the last two deals. A meeting asks for fewer

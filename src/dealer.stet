@@ -209,7 +209,7 @@ fn draw_meeting(edit rng: Rng, round: Round, ledger: Ledger) -> Meeting {
     rankings[seat] = draw_ranking(edit rng, rivals, standing is :grudge)
   }
 
-  Meeting { dealt, rankings, is_private: nobody, ledger }
+  Meeting { dealt, rankings, is_private: nobody, ledger, is_last: round is :last }
 }
 
 // The favorite is always an amendment, so that there's something to promise support for.

@@ -90,9 +90,15 @@ pub fn Desk.toggle_deal(edit self) {
     return
   }
 
+  debt = if @sitting.meeting().is_last {
+    "your successor will owe them the support"
+  } else {
+    "you promise that their favorite will win a roll call at the next meeting"
+  }
+
   @notice =
     "“{voices.of(member).when_offered_a_deal}” {member.title} will back {@motion().letter} today, "
-      + "and you promise that their favorite will win a roll call at the next meeting."
+      + "and {debt}."
 }
 
 pub fn Desk.start_over(edit self) {

@@ -72,6 +72,12 @@ pub fn briefing(desk: Desk) -> Bool {
       }
     }
 
+    if meeting.is_last {
+      ui.text(
+        "This is your last meeting. A promise made today is left to your successor, and its favors won't come back."
+      )
+    }
+
     look.key_bar([("Space", "open the meeting")])
     closed = is_closed()
   })

@@ -38,6 +38,7 @@ pub fn circle_meeting() -> Meeting {
     rankings: circle(),
     is_private: [true, true, true, false, false, false, false],
     ledger: Ledger.new(),
+    is_last: false,
   }
 }
 

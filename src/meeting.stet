@@ -14,6 +14,8 @@ pub data Meeting {
   is_private: [Bool; seats],
   // As it stood when the meeting opened.
   ledger: Ledger,
+  // No meeting follows this one, so a promise that's made here is left to the chair's successor.
+  is_last: Bool,
 }
 
 // Everything that the chair has arranged by the time the gavel falls.

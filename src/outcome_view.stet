@@ -65,6 +65,8 @@ fn reaction(record: Record, seat: Seat) {
   favorite = record.puzzle.meeting.favorite(seat).letter
   (news, style, remark) = match record.changes[seat] {
     :unchanged => return
+    :promise_made if record.puzzle.meeting.is_last =>
+      ("expects the support that your successor will owe.", wary, "")
     :promise_made => ("expects your support at the next meeting.", wary, "")
     :promise_kept =>
       ("saw {favorite} win a roll call, and returns your favors.", good, voice.when_repaid)

@@ -137,8 +137,8 @@ pub fn Sitting.refusal_to_trade(self, seat: Seat) -> Refusal? {
   }
 }
 
-// Promises support at the next meeting, if the member will back the motion at this position today.
-// It replaces any earlier deal with them.
+// Promises support later, if the member will back the motion at this position today. It replaces
+// any earlier deal with them.
 pub fn Sitting.bargain(edit self, seat: Seat, position: Size) {
   require position < @plan.agenda.size
 
