@@ -1,16 +1,7 @@
 # Notes
 
 ## Open questions
-- The spec doesn't say what "your support at a later meeting" is. Here the chair has no vote, so
-  support is given through the agenda: you promise that the member's favorite amendment will win at
-  least one roll call at the next meeting.
-- The spec wants grudges, and also wants every vote to follow from preferences and deals. So a
-  grudge never overrides a vote. It shows in the ranking that the member openly brings to the next
-  meeting, which has your proposal last.
-- Should being short of favors make meetings simpler? Each has to be winnable with the favors in
-  hand, so a chair who has lost them all to grudges is dealt meetings that a decoy wins, and usually
-  with two hidden members and not three. So breaking promises costs points, but makes the puzzles
-  smaller. The alternative is a harder kind of meeting that needs no deals.
+None.
 
 ## Rules that must always hold
 1. **No vote comes from nowhere.** A member votes for the motion that they've agreed to back, and
@@ -26,8 +17,14 @@
 6. **My favors add up.** I can't spend a favor that I don't hold. One that I've spent stays with
    that member, as a debt or a grudge, until I've given them my support.
 7. **No promise is for a meeting that won't be held.** The game never tells me that I've made one.
+8. **What I'm told of my debts and my score is true.** That goes for each briefing, and for the end
+   of the term.
+9. **A term's number deals that term.** The one that I'm given when I quit is that of the term that
+   I was playing.
 
 ## Other rules
+- My support means that the member's favorite wins a roll call at the next meeting.
+- A grudge shows in the member's open ranking, which has my proposal last. It never overrides a vote.
 - Nobody ranks the proposal or a decoy first.
 - A member won't back the motion that they rank last, at any price, and Rev. Amory never trades.
 - A member who has declared only a favorite has to be sounded out before they'll deal.
@@ -41,9 +38,13 @@
 - With everything known, the first meeting can be won by reordering. The second and fourth take a
   decoy or a deal, the third and fifth a deal, and the last two deals. A meeting asks for fewer
   deals if the chair can't afford that many.
+- A chair who's short of favors may be dealt a simpler meeting, since it has to be winnable with
+  what they hold.
 - Moving the proposal to the end of the dealt agenda, and buying votes for it, is never enough.
 - From the third meeting three members hide their rankings, or two if the dealer finds no such
   meeting that can be won without guessing.
-- Quitting asks first, until I've reached the review that gives the term's score and number.
-- On a terminal that's too small, the game says so and waits as it was. I can still quit.
+- Quitting asks first, until I've reached the review that gives the term's score and number. The
+  question gives the number as `--seed N`, and says that it plays the term again from its start.
+- On a terminal that's too small, the game says so and waits as it was. I can still quit, and the
+  question then begins with how to resign, followed by the term's number.
 - The same seed and the same moves give the same term.
