@@ -5,7 +5,7 @@ Order the amendments and trade favors to get your way through a term of six meet
 
     stet build
     tmp/main             # a random term
-    tmp/main --seed 1    # the term with this number, which is shown when a term ends
+    tmp/main --seed 1    # the term with this number, which is shown when you quit or a term ends
 
 It needs a terminal of at least 80 by 24. A term isn't saved.
 

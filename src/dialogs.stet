@@ -85,11 +85,19 @@ pub fn briefing(desk: Desk) -> Bool {
   closed
 }
 
-pub fn confirm_quit() -> Bool {
+const replay_advice =
+  "This term won't be saved, but you can play it again from its start with this option."
+
+// A cramped box may lose its last rows, so there the keys come first and the advice last.
+pub fn confirm_quit(seed: u32, is_cramped: Bool) -> Bool {
+  answers = [("y", "resign"), ("n", "stay")]
   var closed = false
-  ui.dialog("quit", "Resign the chair?", gap: 1, () => {
-    ui.text("This term won't be saved.")
-    look.key_bar([("y", "resign"), ("n", "stay")])
+  ui.dialog("quit", "Resign the chair?", gap: if is_cramped { 0 } else { 1 }, () => {
+    if is_cramped { look.key_bar(answers) } else { ui.text(replay_advice) }
+
+    // A label doesn't wrap, so part of the number can't pass for the whole.
+    ui.label("--seed {seed}", style: strong)
+    if is_cramped { ui.text(replay_advice) } else { look.key_bar(answers) }
     if ui.is_pressed(:char('y')) { ui.quit() }
     closed = is_closed() or ui.is_pressed(:char('n'))
   })

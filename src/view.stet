@@ -18,14 +18,14 @@ pub fn show(edit app: App) {
     if columns >= min_columns and rows >= min_rows {
       show_screen(edit app, look.room(columns, rows))
       if ui.is_pressed(:char('?')) { app.dialogs.push(:help) }
-      show_dialog(edit app)
+      show_dialog(edit app, is_cramped: false)
     } else {
       ui.text(
         "The committee needs a room of at least {min_columns} by {min_rows}. Please enlarge the terminal."
       )
 
       // Any other dialog would cover that notice, so it waits with the rest of the game.
-      if app.dialogs.last() == some(:confirm_quit) { show_dialog(edit app) }
+      if app.dialogs.last() == some(:confirm_quit) { show_dialog(edit app, is_cramped: true) }
     }
   })
 
@@ -45,12 +45,12 @@ fn quit(edit app: App) {
   }
 }
 
-fn show_dialog(edit app: App) {
+fn show_dialog(edit app: App, is_cramped: Bool) {
   dialog = app.dialogs.last() else return
   is_closed = match dialog {
     :help => dialogs.help()
     :briefing => app.screen is :desk(desk) and dialogs.briefing(desk)
-    :confirm_quit => dialogs.confirm_quit()
+    :confirm_quit => dialogs.confirm_quit(app.term.seed, is_cramped)
   }
 
   if is_closed { _ = app.dialogs.pop() }

@@ -140,6 +140,52 @@ test "quitting in the middle of a term asks first" {
   expect player.session.has_quit()
 }
 
+test "the question before quitting gives the term's number, and says what it's for" {
+  (seed, option) = each<(u32, Text)>((1, "--seed 1 "), (4_294_967_295, "--seed 4294967295 "))
+  var player = Player { app: App.new(seed) }
+  desk = player.press(" ")
+  expect player.press("q").contains(option)
+  expect player.dialog().contains("you can play it again from its start")
+  expect player.press("n") == desk
+}
+
+fn number_on(screen: Str) -> u32? {
+  rest = try screen.cut_text("--seed ").1
+  u32.of(try (try rest.words().first()).to_int())
+}
+
+test "the number that's given on quitting plays a term that was begun with n again" {
+  var player = Player { app: App.new(1) }
+  player.pass_meetings(6)
+  Random.below.answer_next(654_321)
+  opening = player.press("n")
+  player.pass_meetings(each(0, 5))
+
+  number = number_on(player.press(each("q", "?q", " q", " gq"))) else panic("there's no number")
+  var again = Player { app: App.new(number) }
+  expect number == 654_321 and again.press("") == opening
+  again.pass_meetings(player.app.term.records.size)
+  expect again.app.term == player.app.term
+}
+
+test "on a terminal that's too small, the question shows how to resign, and no false number" {
+  seed = each<u32>(1, 999_999, 4_294_967_295)
+  var player = Player { app: App.new(seed) }
+  _ = player.press("q")
+  for columns in [8, 10, 12, 13, 14, 16, 20, 21, 40, 79, 80, 200] {
+    for rows in 3..=24 {
+      player.session.resize((columns, rows))
+      screen = player.screen_after("").replace("┃", " ")
+      expect screen.contains(if columns >= 14 { " y resign" } else { " y" })
+      if columns >= 21 and rows >= 4 {
+        expect number_on(screen) == seed
+      } else {
+        expect number_on(screen) is none or number_on(screen) == seed
+      }
+    }
+  }
+}
+
 test "quitting during the last meeting's roll calls asks first" {
   var player = Player { app: App.new(1) }
   player.pass_meetings(5)
