@@ -1,29 +1,6 @@
 import ./forecast
-import ./fixtures { circle_meeting, deals, motions }
+import ./fixtures { circle_meeting, deals, motions, reachable_ledgers }
 import ./model
-
-// Every ledger that a term can reach: each affordable set of creditors, with any of them aggrieved.
-fn reachable_ledgers() -> List<Ledger> {
-  var found = List.filled(1, Ledger.new()), next = 0
-  while next < found.size {
-    for chosen in 0..(1 << seats) {
-      var bought = no_deals
-      for seat in 0..seats {
-        if ((chosen >> seat) & 1) == 1 { bought[seat] = :proposal }
-      }
-
-      var ledger = copy found[next]
-      if ledger.can_afford(bought) {
-        _ = ledger.settle(bought, nobody)
-        found.push_unique(ledger)
-      }
-    }
-
-    next += 1
-  }
-
-  found
-}
 
 fn check_fair(puzzle: Puzzle, round: Round, ledger: Ledger) {
   meeting = puzzle.meeting

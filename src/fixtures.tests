@@ -86,3 +86,26 @@ pub fn random_sitting(edit rng: Rng) -> Sitting {
   round = Round.all[rng.below(Round.all.size)]
   Sitting.new(dealer.deal(edit rng, round, ledger))
 }
+
+// Every ledger that a term can reach: each affordable set of creditors, with any of them aggrieved.
+pub fn reachable_ledgers() -> List<Ledger> {
+  var found = List.filled(1, Ledger.new()), next = 0
+  while next < found.size {
+    for chosen in 0..(1 << seats) {
+      var bought = no_deals
+      for seat in 0..seats {
+        if ((chosen >> seat) & 1) == 1 { bought[seat] = :proposal }
+      }
+
+      var ledger = copy found[next]
+      if ledger.can_afford(bought) {
+        _ = ledger.settle(bought, [false; seats])
+        found.push_unique(ledger)
+      }
+    }
+
+    next += 1
+  }
+
+  found
+}

@@ -65,13 +65,15 @@ fn Player.sit_through_votes(edit self) -> Text {
   screen
 }
 
-// From a briefing, bangs the gavel on each agenda as dealt, and goes on to what follows.
+// From a briefing, makes these moves, bangs the gavel, and goes on to what follows.
+fn Player.hold_meeting(edit self, moves: Str) {
+  _ = @press(" " + moves)
+  _ = @sit_through_votes()
+  _ = @press(" ")
+}
+
 fn Player.pass_meetings(edit self, count: Int) {
-  for _ in 0..count {
-    _ = @press(" ")
-    _ = @sit_through_votes()
-    _ = @press(" ")
-  }
+  for _ in 0..count { @hold_meeting("") }
 }
 
 // The title and the words of the box that's open, without the screen around it.
@@ -228,6 +230,24 @@ test "a briefing says who has come to collect" {
   briefing = player.press(" ")
   favorite = player.desk().sitting.puzzle.meeting.rankings[0][0]
   expect briefing.contains("You promised Mr. Pruitt that their favorite, {favorite.letter},")
+}
+
+test "a briefing names the favorite of the member who was promised, and not another's" {
+  var player = Player { app: App.new(1) }
+  player.hold_meeting("4p")
+  expect player.dialog()
+    .contains("You promised Major Haddock that their favorite, A, would win a roll call today.")
+  expect player.desk().sitting.puzzle.meeting.rankings[0][0] == :b
+}
+
+test "a briefing names the favorite of the member who bears a grudge, and not another's" {
+  var player = Player { app: App.new(1) }
+  player.hold_meeting("2p")
+  player.pass_meetings(1)
+  expect player.dialog().contains(
+    "Mrs. Bloom bears a grudge, and ranks ★ last. To make amends, see that D wins a roll call."
+  )
+  expect player.desk().sitting.puzzle.meeting.rankings[0][0] == :a
 }
 
 test "a broken promise follows the chair to the next meeting, and to the end of the term" {
