@@ -2,6 +2,7 @@ import random
 import ./dealer { Puzzle, Round }
 import ./disputes { Dispute }
 import ./fixtures { reachable_ledgers }
+import ./model
 import ./sitting { Sitting }
 
 // All of the briefing's words, on the smallest screen. A box that's too tall would have a scroll
@@ -16,16 +17,6 @@ fn briefing_for(dispute: Dispute, puzzle: Puzzle) -> Text {
   for border in "╭╮╰╯─│".char_list() { text = text.replace("{border}", " ") }
   text.words().list().join(" ")
 }
-
-const names = [
-  "Mr. Pruitt",
-  "Mrs. Bloom",
-  "Dr. Okafor",
-  "Major Haddock",
-  "Ms. Vance",
-  "Lady Thistle",
-  "Rev. Amory",
-]
 
 test "a briefing says just what's owed, to whom, whatever the state of the ledger" {
   set_time_limit(120s)
@@ -43,10 +34,10 @@ test "a briefing says just what's owed, to whom, whatever the state of the ledge
       favorite = puzzle.meeting.rankings[seat][0].letter
       if standing is :owed {
         lines.push(
-          "You promised {names[seat]} that their favorite, {favorite}, would win a roll call today."
+          "You promised {model.names[seat]} that their favorite, {favorite}, would win a roll call today."
         )
       } else if standing is :grudge {
-        lines.push("{names[seat]} bears a grudge, and ranks ★ last.")
+        lines.push("{model.names[seat]} bears a grudge, and ranks ★ last.")
         lines.push("To make amends, see that {favorite} wins a roll call.")
       }
     }

@@ -1,11 +1,23 @@
 // A slow model of the votes, written from the words of the rules. It judges the game in tests, so
 // it mustn't call the game's own functions.
+import ./ledger { Standing }
 import ./meeting { Meeting, Plan }
 import ./members { Seat, seats }
+import ./sitting { Sitting }
 import ./voting { Deals, Motion, no_deals }
 
 // What a vote costs, by seat. Rev. Amory's is more than the chair ever holds.
 pub const prices = [1, 1, 2, 2, 2, 3, 99]
+
+pub const names = [
+  "Mr. Pruitt",
+  "Mrs. Bloom",
+  "Dr. Okafor",
+  "Major Haddock",
+  "Ms. Vance",
+  "Lady Thistle",
+  "Rev. Amory",
+]
 
 pub fn choice(meeting: Meeting, deals: Deals, seat: Seat, one: Motion, other: Motion) -> Motion {
   if deals[seat] is some(backed) and (backed == one or backed == other) { return backed }
@@ -101,4 +113,31 @@ pub fn is_sure_and_honest(meeting: Meeting, hidden: [Seat], plan: Plan) -> Bool 
   }
 
   won.last() == some(:proposal) and hidden.all(seat => plan.deals[seat] is none)
+}
+
+// The chair's accounts for a term.
+pub data Books { standings: [Standing; seats] = [:square; seats], favors: Int = 4 }
+
+// Enters a meeting as it stood at the gavel, and returns its points.
+pub fn Books.enter(edit self, sitting: Sitting) -> Int {
+  meeting = sitting.puzzle.meeting
+  plan = sitting.plan
+  won = winners(meeting, plan.agenda, plan.deals)
+
+  @favors -= cost(plan.deals)
+  sounded = meeting.is_private.count(is_set => is_set) - sitting.is_hidden.count(is_set => is_set)
+  var points = if won.last() == some(:proposal) { 10 + @favors + (2 - sounded) } else { 0 }
+  for seat in 0..seats {
+    if @standings[seat] is :square {
+      if plan.deals[seat] is not none { @standings[seat] = :owed }
+    } else if won.has(meeting.rankings[seat][0]) {
+      @favors += prices[seat]
+      @standings[seat] = :square
+    } else {
+      if @standings[seat] is :owed { points -= 4 }
+      @standings[seat] = :grudge
+    }
+  }
+
+  points
 }

@@ -1,5 +1,4 @@
 import ./fixtures { arrange, circle_puzzle, meddle }
-import ./ledger { Standing }
 import ./meeting { Meeting }
 import ./model
 
@@ -63,31 +62,13 @@ test "the meetings come in the order of their rounds" {
 test "the favors, debts, grudges and points of a term agree with a plain model" (seed: u32) {
   set_time_limit(120s)
   var rng = random.new(seed), term = Term.new(seed)
-  var standings = [Standing.square; seats], favors = 4, points = 0
+  var books = model.Books {}, points = 0
   while term.open_meeting() is some(opened) {
     var sitting = copy opened
     meddle(edit rng, edit sitting)
-    meeting = opened.puzzle.meeting
-    plan = sitting.plan
-    won = model.winners(meeting, plan.agenda, plan.deals)
-
-    favors -= model.cost(plan.deals)
-    sounded = meeting.is_private.count(is_set => is_set) - sitting.is_hidden.count(is_set => is_set)
-    if won.last() == some(:proposal) { points += 10 + favors + (2 - sounded) }
-    for seat in 0..seats {
-      if standings[seat] is :square {
-        if plan.deals[seat] is not none { standings[seat] = :owed }
-      } else if won.has(meeting.rankings[seat][0]) {
-        favors += model.prices[seat]
-        standings[seat] = :square
-      } else {
-        if standings[seat] is :owed { points -= 4 }
-        standings[seat] = :grudge
-      }
-    }
-
+    points += books.enter(sitting)
     _ = term.bang_gavel(sitting)
-    expect term.ledger().standings == standings and term.ledger().favors == favors
+    expect term.ledger().standings == books.standings and term.ledger().favors == books.favors
     expect term.points() == points
   }
 }

@@ -117,6 +117,34 @@ test "a defeat shows a way that would have won" {
   expect player.press("h").contains("Roll call 3 of 3")
 }
 
+// Each meeting's result and points, as the minute book gives them.
+fn Player.minute_book(edit self) -> List<Text> {
+  @screen_after("").lines().filter_map(line => {
+    words = line.words().list()
+    fate = try words.first_where(word => word == "Carried" or word == "Defeated")
+    "{fate} {words[words.size - 3]}"
+  })
+}
+
+test "the end of the term gives the points for a meeting that was carried" {
+  var player = Player { app: App.new(1) }
+  _ = player.press(" jjjhh")
+  expect player.desk().sitting.plan.agenda == [:c, :b, :a, :proposal]
+  player.hold_meeting("")
+  player.pass_meetings(5)
+  expect player.minute_book()
+    == ["Carried 16", "Defeated 0", "Defeated 0", "Defeated 0", "Defeated 0", "Defeated 0"]
+  expect player.press("").contains("You carried 1 of 6 proposals, for 16 points.")
+}
+
+test "the end of the term gives the points that a broken promise lost" {
+  var player = Player { app: App.new(1) }
+  player.hold_meeting("2p")
+  player.pass_meetings(5)
+  expect player.minute_book() == [0, -4, 0, 0, 0, 0].map(points => "Defeated {points}")
+  expect player.press("").contains("You carried 0 of 6 proposals, for -4 points.")
+}
+
 test "after the term, its minutes can be read and another begun" {
   var player = Player { app: App.new(1) }
   player.pass_meetings(6)

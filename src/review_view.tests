@@ -1,0 +1,47 @@
+import random
+import ./fixtures { meddle }
+import ./model
+
+// The screen's lines, without borders or blank ones, and with each run of spaces shortened to one.
+fn lines_for(term: Term) -> List<Text> {
+  var session = ui.Session.new((80, 24))
+  var text = session.render((edit provider) => with ui.View = edit provider { show(term) }).text()
+  for border in "╭╮╰╯─│".char_list() { text = text.replace("{border}", " ") }
+  text.lines().map(line => line.words().list().join(" ")).filter(line => not line.is_empty())
+}
+
+fn in_words(points: Int) -> Text { points.with_noun("point", "points") }
+
+test "all that the end of a term says agrees with a plain model" (seed: u32) {
+  set_time_limit(120s)
+  var rng = random.new(seed), term = Term.new(seed), books = model.Books {}
+  var expected: List<Text> = ["The end of your term Term {seed}", "The minute book"]
+  var carried = 0, total = 0
+  for index in 0..6 {
+    var sitting = term.open_meeting() else panic("a term has six meetings")
+    meddle(edit rng, edit sitting)
+    _ = term.bang_gavel(sitting)
+
+    adopted = model.winners(sitting.puzzle.meeting, sitting.plan.agenda, sitting.plan.deals).last()
+      else panic("there was a roll call")
+    points = books.enter(sitting)
+    dispute = disputes.for_meeting(seed, index)
+    fate = if adopted is :proposal { "Carried" } else { "Defeated" }
+    resolution = "{adopted.letter} {dispute.titles[Int(adopted)]}"
+    expected.push("{index + 1} {dispute.name} {fate} {resolution} {in_words(points)}")
+    carried += Int(adopted is :proposal)
+    total += points
+  }
+
+  expected.push("Your legacy")
+  expected.push("You carried {carried} of 6 proposals, for {in_words(total)}.")
+  expected.push(epitaph(carried, books.standings.has(:grudge)))
+  for seat, standing in books.standings {
+    name = model.names[seat]
+    if standing is :owed { expected.push("{name} will be calling on your successor.") }
+    if standing is :grudge { expected.push("{name} doesn't come to your leaving party.") }
+  }
+
+  expected.push("1-6 read the minutes n new term q quit")
+  expect lines_for(term) == expected
+}
