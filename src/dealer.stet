@@ -119,6 +119,7 @@ pub spec fn is_fair(puzzle: Puzzle) -> Bool {
 
 pub fn deal(edit rng: Rng, round: Round, ledger: Ledger) -> Puzzle {
   claim result.meeting.ledger == ledger
+  claim result.meeting.is_last == (round is :last)
   claim is_fair(result)
 
   needs = affordable(round.needs, ledger)
@@ -199,6 +200,7 @@ spec fn has_sound_rankings(meeting: Meeting) -> Bool {
 
 fn draw_meeting(edit rng: Rng, round: Round, ledger: Ledger) -> Meeting {
   claim result.ledger == ledger and has_sound_rankings(result)
+  claim result.is_last == (round is :last)
 
   rivals = amendments[..round.amendments]
   var dealt = [Motion.proposal] + rivals

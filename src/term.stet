@@ -70,6 +70,7 @@ pub fn Term.points(self) -> Int { @records.sum(record => record.points()) }
 pub fn Term.open_meeting(self) -> Sitting? {
   claim (result is none) == (@records.size >= Round.all.size)
   claim if result is some(opened) { opened.puzzle.meeting.ledger == @ledger() }
+  claim if result is some(opened) { opened.puzzle.meeting.is_last == (@records.size == 5) }
   claim if result is some(opened) { dealer.is_fair(opened.puzzle) and opened.is_untouched() }
 
   round = try Round.all.get(@records.size)
@@ -88,6 +89,9 @@ pub fn Term.bang_gavel(edit self, sitting: Sitting) -> Record {
 
   claim result == Record.of(sitting)
   claim @records == old @records + [result]
+
+  // Another meeting is held just when this one wasn't marked as the last.
+  claim if @open_meeting() returns next { sitting.puzzle.meeting.is_last == (next is none) }
 
   // Each deal is carried forward as a debt.
   claim every seat in 0..seats {
