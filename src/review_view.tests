@@ -1,5 +1,5 @@
 import random
-import ./fixtures { meddle }
+import ./fixtures { arrange, meddle }
 import ./model
 
 // The screen's lines, without borders or blank ones, and with each run of spaces shortened to one.
@@ -12,14 +12,19 @@ fn lines_for(term: Term) -> List<Text> {
 
 fn in_words(points: Int) -> Text { points.with_noun("point", "points") }
 
-test "all that the end of a term says agrees with a plain model" (seed: u32) {
-  set_time_limit(120s)
+// Wins the first few meetings, plays the rest at random, and compares the screen with the model.
+fn check_review(seed: u32, well_played: Int) {
   var rng = random.new(seed), term = Term.new(seed), books = model.Books {}
   var expected: List<Text> = ["The end of your term Term {seed}", "The minute book"]
   var carried = 0, total = 0
   for index in 0..6 {
     var sitting = term.open_meeting() else panic("a term has six meetings")
-    meddle(edit rng, edit sitting)
+    if index < well_played {
+      arrange(edit sitting, sitting.puzzle.solution)
+    } else {
+      meddle(edit rng, edit sitting)
+    }
+
     _ = term.bang_gavel(sitting)
 
     adopted = model.winners(sitting.puzzle.meeting, sitting.plan.agenda, sitting.plan.deals).last()
@@ -44,4 +49,15 @@ test "all that the end of a term says agrees with a plain model" (seed: u32) {
 
   expected.push("1-6 read the minutes n new term q quit")
   expect lines_for(term) == expected
+}
+
+test "all that the end of a term says agrees with a plain model" (seed: u32) {
+  set_time_limit(120s)
+  check_review(seed, 0)
+}
+
+// Only a chair who carried four or more has an epitaph that depends on grudges.
+test "so does the end of a term that went well" {
+  set_time_limit(120s)
+  check_review(each(1, 2, 3, 4, 5, 6), each(4, 5, 6))
 }
