@@ -28,7 +28,8 @@ deal. As you work, the clerk shows what each motion would beat and how each roll
 
 You begin with four favors, and a deal takes one to three. See that the member's favorite wins a roll
 call at the next meeting, and you get them back. Otherwise the member holds a grudge: they keep the
-favors, won't deal, and rank your proposals last, until a favorite of theirs does win one.
+favors, won't deal, and rank your proposals last, until a favorite of theirs does win one. A
+promise at the last meeting is left to your successor, and its favors don't come back.
 
 Carrying a proposal scores 10, and 1 more for each favor and sounding that's left when you bang the
 gavel. A broken promise costs 4. After a defeat, you're shown a plan that would have won.
@@ -67,6 +68,8 @@ what's drawn, and which move each key makes, are only tested.
   didn't.
 - Each meeting opens with the favors, debts and grudges that the last one left, and its record is
   never changed afterward.
+- A meeting is marked as the last just when no other follows it. What the screens then say of a
+  promise is only tested.
 
 **The meetings that you're dealt**
 - Every member ranks every motion that could be called, once each, with an amendment first. One who
@@ -96,6 +99,12 @@ The tests judge the game by a separate model of the votes, in src/model.tests.
 - The score and the members' prices, over random terms.
 - That quitting asks first until you've seen your score, and that the game waits on a terminal
   that's too small.
+- That the number you're given on quitting deals the same term, and that on a small terminal the
+  question still shows how to resign.
+- That a promise is said to be for the next meeting only if one is held, and is otherwise left to
+  your successor.
+- Every word of the briefing, in each of those 85 states, and of the end of the term, on random
+  terms.
 - All that's on the screen. On random meetings, the forecast, the rankings, each vote and its reason,
   and the advice after a defeat are read back and compared with the model, and no frame of the desk
   may depend on a hidden ranking.
