@@ -21,6 +21,12 @@ None.
    of the term.
 9. **A term's number deals that term.** The one that I'm given when I quit is that of the term that
    I was playing.
+10. **A request is never a trap, or a gift.** Every request can be granted while I win, without
+    guessing or breaking my word, and never by doing nothing.
+11. **A vote that I'm owed was earned.** A member owes me a vote only for a request that I granted,
+    and I can use it only once.
+12. **The clerk doesn't lie about a request.** What it calls certain of one is what happens, and it
+    gives away no hidden ranking.
 
 ## Other rules
 - My support means that the member's favorite wins a roll call at the next meeting.
@@ -29,22 +35,42 @@ None.
 - A member won't back the motion that they rank last, at any price, and Rev. Amory never trades.
 - A member who has declared only a favorite has to be sounded out before they'll deal.
 - Each member makes one deal at most in a meeting, and none while they're owed support.
+- A vote that I call in is that member's deal, under the same rules, but it takes no favors and
+  leaves no debt. `c` and `p` replace each other, and a refusal changes nothing.
+- A vote is still mine if I call its deal off. The gavel uses it up, even if it changes no vote, and
+  the roll call's reason says that I called it in.
+- A vote that I'm owed lasts the term, unless that member comes to bear a grudge. That cancels it for
+  good, and the corridor says so. An unused vote scores nothing.
 - Swapping or withdrawing a decoy calls off the deals to back it.
 - A deal is paid for even if it changes no vote, and even if the proposal fails.
-- A deal at the last meeting is allowed at the usual price. Its debt is left to my successor, so its
-  favors and their points don't come back. That meeting's briefing, desk, corridor and minutes say
-  so. The help is the same at every meeting.
+- A promise at the last meeting is allowed at the usual price. Its debt is left to my successor, so
+  its favors and their points don't come back. That meeting's briefing, desk, corridor and minutes
+  say so. The help is the same at every meeting.
+- A meeting has one request at most, and the last has none. The term's number plus the meeting's is
+  counted round seats 1 to 6, so that 7 is seat 1. The asker is the first member from there onward,
+  going round, who has no grudge, no debt either way, and a fair request. If there's none, nobody
+  asks.
+- A request is fair if the agenda as dealt doesn't grant it, and, whichever two hidden members I sound
+  out, some plan is sure to grant it, carry the proposal and keep my promises. That plan leaves no
+  roll call's winner in doubt, and has two deals at most, paid for in favors.
+- The briefing gives a request in the member's own voice, and plainly. The desk keeps it in view with
+  the clerk's forecast, and shows who owes me a vote. The corridor and the minutes say how it went.
+- At a meeting with a request, the advice's plan grants it too.
 - Members who are owed support, or hold a grudge, don't hide their rankings.
 - With everything known, the first meeting can be won by reordering. The second and fourth take a
   decoy or a deal, the third and fifth a deal, and the last two deals. A meeting asks for fewer
-  deals if the chair can't afford that many.
+  deals if the chair can't afford that many. Granting its request may take more.
+- Meetings are dealt from my favors, debts and grudges alone, so a vote that I'm owed may make one
+  easier than these rules say.
 - A chair who's short of favors may be dealt a simpler meeting, since it has to be winnable with
   what they hold.
-- Moving the proposal to the end of the dealt agenda, and buying votes for it, is never enough.
+- Moving the proposal to the end of the dealt agenda, and buying votes for it with favors, is never
+  enough.
 - From the third meeting three members hide their rankings, or two if the dealer finds no such
   meeting that can be won without guessing.
 - Quitting asks first, until I've reached the review that gives the term's score and number. The
   question gives the number as `--seed N`, and says that it plays the term again from its start.
 - On a terminal that's too small, the game says so and waits as it was. I can still quit, and the
   question then begins with how to resign, followed by the term's number.
+- Everything fits at 80 by 24, with no words cut off.
 - The same seed and the same moves give the same term.
