@@ -93,10 +93,11 @@ pub fn has_winning_order(meeting: Meeting, motions: [Motion], deals: Deals) -> B
   standing[standing.size - 1][motions.find(:proposal) else panic("there's no proposal")]
 }
 
-// Whether the plan carries the proposal and keeps every promise, even if the hidden members vote
-// against it whenever they could.
-pub fn is_sure_and_honest(meeting: Meeting, hidden: [Seat], plan: Plan) -> Bool {
+// The votes that each roll call's winner gets if the hidden members vote against it whenever they
+// could.
+fn sure_votes(meeting: Meeting, hidden: [Seat], plan: Plan) -> List<Int> {
   won = winners(meeting, plan.agenda, plan.deals)
+  var votes = List<Int>()
   for call, winner in won {
     holder = if call == 0 { plan.agenda[0] } else { won[call - 1] }
     loser = if winner == holder { plan.agenda[call + 1] } else { holder }
@@ -105,14 +106,49 @@ pub fn is_sure_and_honest(meeting: Meeting, hidden: [Seat], plan: Plan) -> Bool 
         and choice(meeting, plan.deals, seat, winner, loser) == winner
     })
 
-    if votes_for(meeting, plan.deals, winner, loser) - guessed <= 3 { return false }
+    votes.push(votes_for(meeting, plan.deals, winner, loser) - guessed)
   }
 
+  votes
+}
+
+// Whether the plan carries the proposal and keeps every promise, even if the hidden members vote
+// against it whenever they could.
+pub fn is_sure_and_honest(meeting: Meeting, hidden: [Seat], plan: Plan) -> Bool {
+  if sure_votes(meeting, hidden, plan).any(votes => votes <= 3) { return false }
+  won = winners(meeting, plan.agenda, plan.deals)
   for seat, standing in meeting.ledger.standings {
     if standing is :owed and not won.has(meeting.rankings[seat][0]) { return false }
   }
 
   won.last() == some(:proposal) and hidden.all(seat => plan.deals[seat] is none)
+}
+
+// Whether the plan grants the request of the member in this seat, even if the hidden members vote
+// against each winner whenever they could. They mustn't be able to change a winner.
+pub fn grants(meeting: Meeting, asker: Seat, plan: Plan, hidden: [Seat] = []) -> Bool {
+  won = winners(meeting, plan.agenda, plan.deals)
+  is_granted(meeting, asker, won, sure_votes(meeting, hidden, plan))
+}
+
+// The same, from the winner of each roll call and the votes that it got.
+pub fn is_granted(meeting: Meeting, asker: Seat, won: [Motion], votes: [Int]) -> Bool {
+  favorite = meeting.rankings[asker][0]
+  match names[asker] {
+    "Mr. Pruitt" => won[0] == favorite
+    "Mrs. Bloom" => won.has(:x) or won.has(:y)
+    "Dr. Okafor" => Set.of(won).size == won.size
+    "Major Haddock" => won.count(winner => winner == favorite) > 1
+    "Ms. Vance" => won.count(winner => winner == :proposal) > 1
+    "Lady Thistle" => {
+      for call, winner in won {
+        if winner == favorite and votes[call] > 4 { return true }
+      }
+
+      false
+    }
+    else => panic("the vicar asks for nothing")
+  }
 }
 
 // The chair's accounts for a term.

@@ -128,3 +128,7 @@ pub fn Minutes.has_win_for(self, motion: Motion) -> Bool {
 
   @roll_calls.any(call => call.winner == motion)
 }
+
+pub fn Minutes.wins_for(self, motion: Motion) -> Int {
+  @roll_calls.count(call => call.winner == motion)
+}
