@@ -1,6 +1,7 @@
 // The clerk's forecast. It works from stances and never sees a meeting, so it can't give away a
 // ranking that the chair hasn't learned.
 import ./members { majority, seats }
+import ./requests { Request }
 import ./voting { Agenda, Deals, Motion, Ranking, Rankings }
 
 // What the chair knows of one member.
@@ -176,4 +177,40 @@ pub fn any_win(stances: Stances, deals: Deals, agenda: Agenda, motion: Motion) -
   position = agenda.find(motion) else return :hopeless
   if agenda.size == 1 { return :hopeless }
   outlook(standing(stances, deals, agenda)[max(position, 1)], motion)
+}
+
+// One way that the roll calls so far could have gone: what's standing, and a request's tally.
+data Course { holder: Motion, tally: Int }
+
+// The ways that they could have gone once `challenger` has been called too.
+fn next_courses(
+  stances: Stances,
+  deals: Deals,
+  request: Request,
+  courses: [Course],
+  challenger: Motion,
+  is_first: Bool,
+) -> List<Course> {
+  var found = List<Course>()
+  for course in courses {
+    known = count(stances, deals, course.holder, challenger)
+    for ayes in known.challenger..seats - known.holder + 1 {
+      winner = if ayes >= majority { challenger } else { course.holder }
+      counts = request.counts(is_first, course.holder, winner, max(ayes, seats - ayes))
+      found.push_unique(Course { holder: winner, tally: course.tally + Int(counts) })
+    }
+  }
+
+  found
+}
+
+// Whether a request will be granted.
+pub fn granting(stances: Stances, deals: Deals, agenda: Agenda, request: Request) -> Outlook {
+  var courses: List<Course> = [Course { holder: agenda[0], tally: 0 }]
+  for next in 1..agenda.size {
+    courses = next_courses(stances, deals, request, courses, agenda[next], is_first: next == 1)
+  }
+
+  if not courses.any(course => request.is_met_by(course.tally)) { return :hopeless }
+  if courses.all(course => request.is_met_by(course.tally)) { :sure } else { :in_doubt }
 }

@@ -1,6 +1,9 @@
 import random
-import ./fixtures { circle, deals, motions }
+import ./fixtures { circle, circle_meeting, deals, motions }
+import ./meeting { Meeting, Plan }
 import ./members { Seat }
+import ./model
+import ./requests { Wish }
 import ./voting { no_deals }
 
 fn stances_hiding(rankings: Rankings, hidden: [Seat]) -> Stances {
@@ -45,4 +48,68 @@ test "a forecast is never wrong, and is never in doubt when all is known" (seed:
   }
 
   expect adoption(stances, bought, agenda) != :in_doubt or not hidden.is_empty()
+}
+
+test "a request can be sure although the winners aren't, and in doubt although they are" {
+  stances = stances_hiding(circle(), [0])
+
+  // Whichever of C and ★ wins the last roll call, A has won the first.
+  first_win = Request { wish: :first_win, favorite: :a }
+  expect granting(stances, no_deals, motions("ABC★"), first_win) == :sure
+  expect granting(stances, no_deals, motions("BCA★"), first_win) == :hopeless
+
+  // B has four votes against C, and Mr. Pruitt's would be the fifth.
+  landslide = Request { wish: :landslide, favorite: :b }
+  expect granting(stances, no_deals, motions("BCA★"), landslide) == :in_doubt
+  expect granting(stances, deals([(6, "B")]), motions("BCA★"), landslide) == :sure
+}
+
+// Whether the request is granted, for every way that the hidden members could cast the votes that
+// they haven't declared. `won` and `votes` are of the roll calls so far.
+fn endings(
+  meeting: Meeting,
+  hidden: [Seat],
+  plan: Plan,
+  asker: Seat,
+  won: [Motion],
+  votes: [Int],
+) -> List<Bool> {
+  challenger =
+    plan.agenda.get(won.size + 1) else return [model.is_granted(meeting, asker, won, votes)]
+  holder = won.last() else plan.agenda[0]
+  free = hidden.filter(seat => not [holder, challenger].has(meeting.rankings[seat][0]))
+  fixed = model.votes_for(meeting, plan.deals, challenger, holder)
+    - free.count(seat => model.choice(meeting, plan.deals, seat, challenger, holder) == challenger)
+
+  var found = List<Bool>()
+  for ayes in fixed..=fixed + free.size {
+    (winner, got) = if ayes > 3 { (challenger, ayes) } else { (holder, 7 - ayes) }
+    for ending in endings(meeting, hidden, plan, asker, won + [winner], votes + [got]) {
+      found.push_unique(ending)
+    }
+  }
+
+  found
+}
+
+test "the clerk is unsure of a request just when the hidden votes could decide it" (seed: u32) {
+  set_time_limit(120s)
+  var rng = random.new(seed), meeting = circle_meeting(), plan = Plan { agenda: motions("★ABCX") }
+  for edit ranking in meeting.rankings { rng.shuffle(edit ranking) }
+  rng.shuffle(edit plan.agenda)
+  chosen = rng.sample<Seat>([0, 1, 2, 3, 4, 5, 6], 1 + rng.below(4))
+  plan.deals[chosen[0]] = rng.choice(plan.agenda)
+  hidden = chosen[1..]
+
+  stances = stances_hiding(meeting.rankings, hidden)
+  for wish in Wish.all {
+    request = Request { wish, favorite: meeting.favorite(wish.seat) }
+    is_granted = model.grants(meeting, wish.seat, plan)
+    possible = endings(meeting, hidden, plan, wish.seat, [], [])
+    match granting(stances, plan.deals, plan.agenda, request) {
+      :sure => expect is_granted and possible == [true]
+      :hopeless => expect not is_granted and possible == [false]
+      :in_doubt => expect possible.size == 2
+    }
+  }
 }

@@ -32,4 +32,25 @@ pub fn Request.is_granted_by(self, minutes: Minutes) -> Bool {
   }
 }
 
+// Each request turns on how many roll calls of one kind there are. So the clerk and the solver can
+// follow it from one roll call to the next with just a tally of those. `votes` are the winner's.
+pub fn Request.counts(self, is_first: Bool, holder: Motion, winner: Motion, votes: Int) -> Bool {
+  match @wish {
+    :first_win => is_first and winner == @favorite
+    :decoy_win => winner.is_decoy
+    :no_second_win => not is_first and winner == holder
+    :two_wins => winner == @favorite
+    :two_for_proposal => winner == :proposal
+    :landslide => winner == @favorite and votes >= landslide_votes
+  }
+}
+
+pub fn Request.is_met_by(self, tally: Int) -> Bool {
+  match @wish {
+    :no_second_win => tally == 0
+    :first_win | :decoy_win | :landslide => tally >= 1
+    :two_wins | :two_for_proposal => tally >= 2
+  }
+}
+
 expect Wish.all.all(wish => wish.seat == Int(wish) and members.at(wish.seat).price is not none)
