@@ -2,6 +2,7 @@
 import ./forecast { Stances }
 import ./meeting { Meeting, Plan }
 import ./members { majority, seats }
+import ./requests { Request }
 import ./voting { Agenda, Deals, Motion, no_deals }
 
 // The means that a plan may use. Each allows those above it too.
@@ -22,10 +23,12 @@ fn bit(position: Size) -> Uncalled { u8(1) << position }
 type Search {
   motions: [Motion],
   promised: [Motion],
-  // Whether one motion is sure to beat another, by their positions.
-  beats: [[Bool; max_motions]; max_motions] = [[false; max_motions]; max_motions],
-  // The states from which there's no win, by the holder and then by what's uncalled.
-  is_dead_end: [[Bool; 256]; max_motions] = [[false; 256]; max_motions],
+  request: Request?,
+  // The votes that one motion is sure of against another, by their positions.
+  votes: [[u8; max_motions]; max_motions] = [[0; max_motions]; max_motions],
+  // The states from which there's no win, by the holder, then by what's uncalled, and then with a
+  // bit for each tally that the request could have.
+  dead_ends: [[u8; 256]; max_motions] = [[0; 256]; max_motions],
   order: List<Motion> = [],
 }
 
@@ -35,42 +38,59 @@ fn Search.can_spare(self, position: Size) -> Bool {
 }
 
 // Adds the uncalled motions to `order` so that the proposal wins, or else leaves it as it was.
-fn Search.finish(edit self, holder: Size, has_won: Bool, uncalled: Uncalled) -> Bool {
-  if uncalled == 0 { return @motions[holder] == :proposal }
-  if @is_dead_end[holder][uncalled] { return false }
+fn Search.finish(edit self, holder: Size, has_won: Bool, uncalled: Uncalled, tally: Size) -> Bool {
+  if uncalled == 0 {
+    return @motions[holder] == :proposal and (@request?.is_met_by(tally) else true)
+  }
+
+  if (@dead_ends[holder][uncalled] & bit(tally)) != 0 { return false }
   may_lose = if has_won { @motions[holder] != :proposal } else { @can_spare(holder) }
 
   for next in 0..@motions.size {
     if (uncalled & bit(next)) == 0 { continue }
-    rest = uncalled & ~bit(next)
+    (winner, votes) = if @votes[next][holder] >= majority and may_lose {
+      (next, @votes[next][holder])
+    } else if @votes[holder][next] >= majority and @can_spare(next) {
+      (holder, @votes[holder][next])
+    } else {
+      continue
+    }
+
+    counts = @request is some(request)
+      and request.counts(not has_won, @motions[holder], @motions[winner], votes)
     @order.push(@motions[next])
-    if @beats[next][holder] and may_lose and @finish(next, true, rest) { return true }
-    if @beats[holder][next] and @can_spare(next) and @finish(holder, true, rest) { return true }
+    if @finish(winner, true, uncalled & ~bit(next), tally + Int(counts)) { return true }
     _ = @order.pop()
   }
 
-  if has_won { @is_dead_end[holder][uncalled] = true }
+  if has_won { @dead_ends[holder][uncalled] |= bit(tally) }
   false
 }
 
-// An order in which the proposal is sure to be adopted, and each promised motion to win a roll
-// call.
-fn winning_order(stances: Stances, deals: Deals, motions: [Motion], promised: [Motion]) -> Agenda? {
+// An order that leaves no roll call in doubt, in which the proposal is sure to be adopted, each
+// promised motion to win a roll call, and any request to be granted.
+fn winning_order(
+  stances: Stances,
+  deals: Deals,
+  motions: [Motion],
+  promised: [Motion],
+  request: Request? = none,
+) -> Agenda? {
   require motions.size <= max_motions
 
-  var search = Search { motions, promised }
+  var search = Search { motions, promised, request }
   for i in 0..motions.size {
     for j in 0..i {
       count = forecast.count(stances, deals, motions[i], motions[j])
-      search.beats[i][j] = count.holder >= majority
-      search.beats[j][i] = count.challenger >= majority
+      search.votes[i][j] = u8(count.holder)
+      search.votes[j][i] = u8(count.challenger)
     }
   }
 
   everything = u8((1 << motions.size) - 1)
   for first, motion in motions {
     search.order = [motion]
-    if search.finish(first, false, everything & ~bit(first)) { return search.order }
+    if search.finish(first, false, everything & ~bit(first), 0) { return search.order }
   }
 
   none
@@ -206,7 +226,13 @@ proof fn last_deal_can_go(meeting: Meeting, stances: Stances, motions: [Motion],
 }
 
 // Returns a plan with as few deals as will do, and with no decoy unless that takes more deals.
-pub fn solve(meeting: Meeting, stances: Stances, means: Means, promised: [Motion]) -> Plan? {
+pub fn solve(
+  meeting: Meeting,
+  stances: Stances,
+  means: Means,
+  promised: [Motion],
+  request: Request? = none,
+) -> Plan? {
   var slates: List<List<Motion>> = [meeting.dealt]
   if means.allows_decoy {
     for motion in Motion.all {
@@ -217,7 +243,7 @@ pub fn solve(meeting: Meeting, stances: Stances, means: Means, promised: [Motion
   for count in 0..=means.max_deals {
     for slate in slates {
       for deals in possible_deals(meeting, stances, slate, count) {
-        if winning_order(stances, deals, slate, promised) is some(agenda) {
+        if winning_order(stances, deals, slate, promised, request) is some(agenda) {
           return Plan { agenda, deals }
         }
       }
