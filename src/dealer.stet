@@ -4,6 +4,7 @@ import ./forecast
 import ./ledger { Ledger }
 import ./meeting { Meeting, Plan, could_be, soundings }
 import ./members { Seat, majority, seats }
+import ./requests { Request, Wish }
 import ./solver { Means }
 import ./voting { Agenda, Deals, Motion, Ranking, Rankings, no_deals }
 
@@ -17,21 +18,40 @@ pub table Round | amendments: Size | private: Size | needs: Means {
   last          | 5                | 3             | :two_deals
 }
 
-pub type Puzzle { pub readonly meeting: Meeting, pub readonly solution: Plan }
+pub type Puzzle {
+  pub readonly meeting: Meeting,
+  pub readonly solution: Plan,
+  pub readonly request: Request?,
+}
   // It can be won within the standing orders, with the favors that are held when it opens.
   claim @meeting.allows(@solution) and @meeting.is_won_by(@solution)
   // The agenda as first dealt is in order, and loses.
   claim @meeting.allows_agenda(@meeting.dealt)
   claim not @meeting.is_won_by(Plan { agenda: @meeting.dealt })
+  // The solution grants the request, and doing nothing doesn't.
+  claim if @request is some(asked) {
+    @meeting.grants(@solution, asked)
+      and not @meeting.grants(Plan { agenda: @meeting.dealt }, asked)
+  }
 
 // The only way to make a Puzzle.
-pub fn Puzzle.checked(take meeting: Meeting, take solution: Plan) -> Puzzle? {
+pub fn Puzzle.checked(
+  take meeting: Meeting,
+  take solution: Plan,
+  request: Request? = none,
+) -> Puzzle? {
   claim if result is some(puzzle) { puzzle.meeting == meeting and puzzle.solution == solution }
+  claim if result is some(puzzle) { puzzle.request == request }
 
   if not meeting.allows(solution) or not meeting.is_won_by(solution) { return none }
   if not meeting.allows_agenda(meeting.dealt) { return none }
   if meeting.is_won_by(Plan { agenda: meeting.dealt }) { return none }
-  Puzzle { meeting, solution }
+  if request is some(asked) {
+    if not meeting.grants(solution, asked) { return none }
+    if meeting.grants(Plan { agenda: meeting.dealt }, asked) { return none }
+  }
+
+  Puzzle { meeting, solution, request }
 }
 
 const amendments: List<Motion> = [:a, :b, :c, :d, :e]
@@ -146,6 +166,56 @@ pub fn deal(edit rng: Rng, round: Round, ledger: Ledger) -> Puzzle {
 
     if Puzzle.checked(meeting, solution) is some(puzzle) { return puzzle }
   }
+}
+
+// Adds the request of the first member who may ask, if there's one, and a solution that grants it.
+// `count` is how far to count round the members who trade, to find who has the first turn.
+pub fn with_request(take puzzle: Puzzle, count: Size) -> Puzzle {
+  require count >= 1
+
+  claim result.meeting == puzzle.meeting
+
+  meeting = puzzle.meeting
+  if meeting.is_last { return puzzle }
+  for passed_over in 0..Wish.all.size {
+    wish = Wish.all[(count - 1 + passed_over) % Wish.all.size]
+    if meeting.ledger.standings[wish.seat] is not :square { continue }
+    request = Request { wish, favorite: meeting.favorite(wish.seat) }
+    solution = fair_solution(meeting, request) else continue
+    return Puzzle.checked(meeting, solution, request) else panic("the clerk vouched for the plan")
+  }
+
+  puzzle
+}
+
+// A plan that wins and grants the request, or none if the request isn't fair.
+fn fair_solution(meeting: Meeting, request: Request) -> Plan? {
+  if meeting.grants(Plan { agenda: meeting.dealt }, request) { return none }
+  solution = try granting_plan(meeting, nobody, request)
+
+  // The soundings may leave one member hidden, and it mustn't matter which.
+  if meeting.is_private.count(is_private => is_private) > soundings {
+    for seat in 0..seats {
+      if meeting.is_private[seat] and granting_plan(meeting, only(seat), request) is none {
+        return none
+      }
+    }
+  }
+
+  solution
+}
+
+// A sure win that keeps every promise, and is sure to grant the request.
+fn granting_plan(meeting: Meeting, is_hidden: [Bool; seats], request: Request) -> Plan? {
+  stances = meeting.stances(is_hidden)
+  plan = try solver.solve(meeting, stances, :two_deals, meeting.promised(), request)
+  is_vouched_for = clerk_vouches_for(meeting, is_hidden, plan)
+    and forecast.granting(stances, plan.deals, plan.agenda, request) == :sure
+  if not is_vouched_for {
+    panic("the solver's plans are sure to win, and to grant the request")
+  }
+
+  plan
 }
 
 // A sure win that keeps every promise.

@@ -86,11 +86,30 @@ fn check_hard_enough(puzzle: Puzzle, round: Round) {
   }
 }
 
+// A request comes from a member who's square with the chair, and can be granted without guessing.
+fn check_request(puzzle: Puzzle) {
+  meeting = puzzle.meeting
+  request = puzzle.request else return
+  asker = request.wish.seat
+  expect not meeting.is_last and meeting.ledger.standings[asker] is :square
+  expect request.favorite == meeting.rankings[asker][0]
+  expect not model.grants(meeting, asker, Plan { agenda: meeting.dealt })
+  expect model.is_sure_and_honest(meeting, [], puzzle.solution)
+  expect model.grants(meeting, asker, puzzle.solution)
+  for hidden in model.left_hidden(meeting) {
+    plan = granting_plan(meeting, marked(hidden), request) else panic("it takes a guess")
+    expect model.size(plan.deals) <= 2 and model.cost(plan.deals) <= meeting.ledger.favors
+    expect model.is_sure_and_honest(meeting, hidden, plan)
+    expect model.grants(meeting, asker, plan, hidden)
+  }
+}
+
 fn check_deal(edit rng: Rng, round: Round, ledger: Ledger) {
   puzzle = deal(edit rng, round, ledger)
   check_fair(puzzle, round, ledger)
   check_needs_no_guess(puzzle.meeting, round)
   check_hard_enough(puzzle, round)
+  check_request(with_request(puzzle, rng.between(1, 6)))
 }
 
 test "every round can be dealt fairly, whatever the state of the ledger" {
@@ -169,4 +188,26 @@ test "the clerk vouches for no plan that's in doubt, breaks a promise or deals w
   var meeting = circle_meeting()
   _ = meeting.ledger.settle(deals([(4, "★")]), nobody)
   expect not clerk_vouches_for(meeting, nobody, plan)
+}
+
+test "the check refuses a request that the solution misses, or that doing nothing grants" {
+  winner = Plan { agenda: motions("ABC★") }
+  for (wish, is_fair) in [
+    (Wish.no_second_win, true),
+    (Wish.decoy_win, false),
+    (Wish.first_win, false),
+  ] {
+    request = Request { wish, favorite: :a }
+    expect (Puzzle.checked(circle_meeting(), winner, request) is not none) == is_fair
+  }
+}
+
+// The model tries every plan, which takes too long for a meeting with five amendments.
+test "the asker is the first member, counting round, who may ask and has a fair request" {
+  set_time_limit(120s)
+  round = each(Round.first, :second, :third)
+  count = each(1..=6)
+  var rng = random.stream(Int(round), count)
+  puzzle = deal(edit rng, round, rng.choice(reachable_ledgers()) else panic("there are 85"))
+  expect with_request(puzzle, count).request?.wish.seat == model.asker(puzzle.meeting, count)
 }

@@ -100,7 +100,8 @@ fn reshuffled(edit rng: random.Rng, original: Desk, seat: Seat) -> Desk {
   loop {
     var meeting = copy original.sitting.meeting()
     rng.shuffle(edit meeting.rankings[seat][1..])
-    if Puzzle.checked(meeting, original.sitting.puzzle.solution) is some(puzzle) {
+    was = original.sitting.puzzle
+    if Puzzle.checked(meeting, was.solution, was.request) is some(puzzle) {
       return Desk.new(original.dispute, Sitting.new(puzzle))
     }
   }

@@ -75,7 +75,7 @@ pub fn meddle(edit rng: Rng, edit sitting: Sitting) {
   }
 }
 
-// A meeting of any round, as the dealer makes it, and often with debts or grudges.
+// A meeting of any round, as the dealer makes it, and often with debts, grudges or a request.
 pub fn random_sitting(edit rng: Rng) -> Sitting {
   var ledger = Ledger.new()
   for _ in 0..2 {
@@ -84,7 +84,8 @@ pub fn random_sitting(edit rng: Rng) -> Sitting {
   }
 
   round = Round.all[rng.below(Round.all.size)]
-  Sitting.new(dealer.deal(edit rng, round, ledger))
+  puzzle = dealer.deal(edit rng, round, ledger)
+  Sitting.new(dealer.with_request(puzzle, rng.between(1, 6)))
 }
 
 // Every ledger that a term can reach: each affordable set of creditors, with any of them aggrieved.

@@ -2,6 +2,7 @@
 import ./forecast { Stance, Stances }
 import ./ledger { Ledger }
 import ./members { Seat, seats }
+import ./requests { Request }
 import ./voting { Agenda, Deals, Minutes, Motion, Rankings, no_deals }
 
 // How many members the chair has time to sound out before a meeting.
@@ -122,6 +123,10 @@ pub fn Meeting.is_won_by(self, plan: Plan) -> Bool {
     == (voting.survivor(@rankings, plan.deals, plan.agenda, plan.agenda.size - 1) == :proposal)
 
   @hold(plan).adopted == :proposal
+}
+
+pub fn Meeting.grants(self, plan: Plan, request: Request) -> Bool {
+  request.is_granted_by(@hold(plan))
 }
 
 // The chair has supported a member if their favorite won a roll call.

@@ -151,6 +151,66 @@ pub fn is_granted(meeting: Meeting, asker: Seat, won: [Motion], votes: [Int]) ->
   }
 }
 
+// Whether the agenda can be finished so that it's sure to win honestly and to grant the request.
+fn can_finish(meeting: Meeting, hidden: [Seat], asker: Seat, plan: Plan, rest: [Motion]) -> Bool {
+  if rest.is_empty() {
+    return is_sure_and_honest(meeting, hidden, plan) and grants(meeting, asker, plan, hidden)
+  }
+
+  // There's no need to go on once the proposal has lost, or a winner is in doubt.
+  if plan.agenda.size > 1 {
+    standing = winners(meeting, plan.agenda, plan.deals).last()
+    if plan.agenda.has(:proposal) and standing != some(:proposal) { return false }
+    if sure_votes(meeting, hidden, plan).any(votes => votes <= 3) { return false }
+  }
+
+  rest.any(next => {
+    longer = Plan { ..plan, agenda: plan.agenda + [next] }
+    can_finish(meeting, hidden, asker, longer, rest.filter(motion => motion != next))
+  })
+}
+
+// Tries every decoy, every set of two deals at most and every order.
+fn can_grant(meeting: Meeting, hidden: [Seat], asker: Seat) -> Bool {
+  slates: List<List<Motion>> = [meeting.dealt, meeting.dealt + [:x], meeting.dealt + [:y]]
+  slates.any(slate => {
+    deals_for(meeting, slate, 2).any(deals => {
+      hidden.all(seat => deals[seat] is none) and slate.any(first => {
+        rest = slate.filter(motion => motion != first)
+        can_finish(meeting, hidden, asker, Plan { agenda: [first], deals }, rest)
+      })
+    })
+  })
+}
+
+// Who's still hidden, for each pair of members that the chair could sound out.
+pub fn left_hidden(meeting: Meeting) -> List<List<Seat>> {
+  private = List.filled_by(seats, seat => Seat(seat)).filter(seat => meeting.is_private[seat])
+  private.flat_map(first => {
+    private
+      .filter(second => second > first)
+      .map(second => private.filter(seat => seat != first and seat != second))
+  })
+}
+
+// Who asks, where `count` is the term's number plus the meeting's.
+pub fn asker(meeting: Meeting, count: Int) -> Seat? {
+  if meeting.is_last { return none }
+  var number = if count % 6 == 0 { 6 } else { count % 6 }
+  for _ in 0..6 {
+    seat = Seat(number - 1)
+    if meeting.ledger.standings[seat] is :square
+        and not grants(meeting, seat, Plan { agenda: meeting.dealt })
+        and left_hidden(meeting).all(hidden => can_grant(meeting, hidden, seat)) {
+      return seat
+    }
+
+    number = if number == 6 { 1 } else { number + 1 }
+  }
+
+  none
+}
+
 // The chair's accounts for a term.
 pub data Books { standings: [Standing; seats] = [:square; seats], favors: Int = 4 }
 

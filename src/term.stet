@@ -75,7 +75,9 @@ pub fn Term.open_meeting(self) -> Sitting? {
 
   round = try Round.all.get(@records.size)
   var rng = random.stream(@seed, @records.size)
-  Sitting.new(dealer.deal(edit rng, round, @ledger()))
+  puzzle = dealer.deal(edit rng, round, @ledger())
+  number = @records.size + 1
+  Sitting.new(dealer.with_request(puzzle, Int(@seed) + number))
 }
 
 // The sitting is of the meeting that this term holds next, whatever moves have been made in it.

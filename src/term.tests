@@ -72,3 +72,22 @@ test "the favors, debts, grudges and points of a term agree with a plain model" 
     expect term.points() == points
   }
 }
+
+// Who asks at each meeting of a chair who changes nothing.
+fn idle_askers(seed: u32) -> List<Text> {
+  var term = Term.new(seed)
+  while term.open_meeting() is some(sitting) { _ = term.bang_gavel(sitting) }
+  term.records.map(record => {
+    if record.puzzle.request is some(request) { model.names[request.wish.seat] } else { "nobody" }
+  })
+}
+
+test "the turn to ask goes round with the term's number and the meeting's" {
+  expect idle_askers(1)
+    == ["Mrs. Bloom", "Dr. Okafor", "Major Haddock", "Ms. Vance", "Mr. Pruitt", "nobody"]
+  expect idle_askers(4_294_967_295)[0] == "Major Haddock"
+}
+
+test "a member is passed over if the agenda as dealt would grant their request" {
+  expect idle_askers(5)[..2] == ["Mrs. Bloom", "Mrs. Bloom"]
+}

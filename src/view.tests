@@ -21,6 +21,9 @@ fn Player.press(edit self, keys: Str) -> Text {
   screen.words().list().join(" ")
 }
 
+// Joins up the sentences that wrap inside a panel.
+fn unboxed(screen: Str) -> Text { screen.replace("│", " ").words().list().join(" ") }
+
 fn Player.desk(self) -> Desk {
   :desk(desk) = @app.screen else panic("the gavel has fallen")
   desk
@@ -112,8 +115,11 @@ test "a defeat shows a way that would have won" {
   var player = Player { app: App.new(1) }
   _ = player.press(" ")
   order = player.desk().sitting.puzzle.solution.agenda.map(motion => motion.letter).join(" ")
-  outcome = player.sit_through_votes()
-  expect outcome.contains("Defeated") and outcome.contains("by calling {order}.")
+  outcome = unboxed(player.sit_through_votes())
+  expect outcome.contains("Defeated")
+
+  // It takes a deal to grant Mrs. Bloom's request too.
+  expect outcome.contains("by calling {order} with Ms. Vance backing ★.")
   expect player.press("h").contains("Roll call 3 of 3")
 }
 
