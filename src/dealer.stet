@@ -179,7 +179,7 @@ pub fn with_request(take puzzle: Puzzle, count: Size) -> Puzzle {
   if meeting.is_last { return puzzle }
   for passed_over in 0..Wish.all.size {
     wish = Wish.all[(count - 1 + passed_over) % Wish.all.size]
-    if meeting.ledger.standings[wish.seat] is not :square { continue }
+    if not meeting.ledger.may_ask(wish.seat) { continue }
     request = Request { wish, favorite: meeting.favorite(wish.seat) }
     solution = fair_solution(meeting, request) else continue
     return Puzzle.checked(meeting, solution, request) else panic("the clerk vouched for the plan")

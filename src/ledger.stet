@@ -28,16 +28,28 @@ table change(standing: Standing, has_deal: Bool, is_supported: Bool) -> Change {
   :grudge | _     | false => :grudge_continued
 }
 
-pub type Ledger { pub readonly standings: [Standing; seats], pub readonly favors: Size }
+pub type Ledger {
+  pub readonly standings: [Standing; seats],
+  pub readonly favors: Size,
+  // These members had a request granted, and owe the chair a vote for it.
+  pub readonly owes_vote: [Bool; seats],
+}
   // Every favor is either in the chair's hand or with a member who is waiting for support.
   claim @favors + range_list(0, seats).sum(seat => held(seat, @standings[seat])) == starting_favors
+  // Nobody who holds a grudge owes a vote.
+  claim every seat in 0..seats { not @owes_vote[seat] or @standings[seat] != :grudge }
 
 spec fn held(seat: Seat, standing: Standing) -> Int {
   if standing is :square { 0 } else { members.at(seat).price else 0 }
 }
 
 pub fn Ledger.new() -> Ledger {
-  Ledger { standings: [:square; seats], favors: starting_favors }
+  Ledger { standings: [:square; seats], favors: starting_favors, owes_vote: [false; seats] }
+}
+
+// A member may make a request if they have no grudge, and no debt either way.
+pub fn Ledger.may_ask(self, seat: Seat) -> Bool {
+  @standings[seat] is :square and not @owes_vote[seat]
 }
 
 // Returns none if this member won't trade, as nobody will who's still waiting for support.
@@ -73,8 +85,14 @@ pub fn Ledger.can_afford(self, deals: Deals) -> Bool {
   @cost(deals) is some(total) and total <= @favors
 }
 
-// Closes the books on a meeting. `supported` says whose favorite won a roll call.
-pub fn Ledger.settle(edit self, deals: Deals, supported: [Bool; seats]) -> [Change; seats] {
+// Closes the books on a meeting. `supported` says whose favorite won a roll call, and `obliged`
+// whose request was granted.
+pub fn Ledger.settle(
+  edit self,
+  deals: Deals,
+  supported: [Bool; seats],
+  obliged: Seat? = none,
+) -> [Change; seats] {
   require @can_afford(deals)
 
   claim every seat in 0..seats { @standings[seat] == result[seat].leaves }
@@ -95,16 +113,25 @@ pub fn Ledger.settle(edit self, deals: Deals, supported: [Bool; seats]) -> [Chan
       and (result[seat] == :grudge_forgiven) == (was == :grudge and supported[seat])
   }
 
+  // A vote is owed for a request that was granted, until a grudge cancels it.
+  claim every seat in 0..seats {
+    @owes_vote[seat]
+      == (((old @owes_vote)[seat] or obliged == some(seat)) and @standings[seat] != :grudge)
+  }
+
   var changes = [Change.unchanged; seats], standings = @standings, favors = Int(@favors)
+  var owes_vote = @owes_vote
   for seat in 0..seats {
     changes[seat] = change(@standings[seat], deals[seat] is not none, supported[seat])
     standings[seat] = changes[seat].leaves
+    if obliged == some(seat) { owes_vote[seat] = true }
+    if standings[seat] is :grudge { owes_vote[seat] = false }
     if members.at(seat).price is some(price) {
       if changes[seat] is :promise_made { favors -= price }
       if changes[seat] is :promise_kept | :grudge_forgiven { favors += price }
     }
   }
 
-  self = Ledger { standings, favors }
+  self = Ledger { standings, favors, owes_vote }
   changes
 }

@@ -200,6 +200,7 @@ pub fn asker(meeting: Meeting, count: Int) -> Seat? {
   for _ in 0..6 {
     seat = Seat(number - 1)
     if meeting.ledger.standings[seat] is :square
+        and not meeting.ledger.owes_vote[seat]
         and not grants(meeting, seat, Plan { agenda: meeting.dealt })
         and left_hidden(meeting).all(hidden => can_grant(meeting, hidden, seat)) {
       return seat
@@ -212,7 +213,11 @@ pub fn asker(meeting: Meeting, count: Int) -> Seat? {
 }
 
 // The chair's accounts for a term.
-pub data Books { standings: [Standing; seats] = [:square; seats], favors: Int = 4 }
+pub data Books {
+  standings: [Standing; seats] = [:square; seats],
+  favors: Int = 4,
+  owes_vote: [Bool; seats] = [false; seats],
+}
 
 // Enters a meeting as it stood at the gavel, and returns its points.
 pub fn Books.enter(edit self, sitting: Sitting) -> Int {
@@ -223,6 +228,11 @@ pub fn Books.enter(edit self, sitting: Sitting) -> Int {
   @favors -= cost(plan.deals)
   sounded = meeting.is_private.count(is_set => is_set) - sitting.is_hidden.count(is_set => is_set)
   var points = if won.last() == some(:proposal) { 10 + @favors + (2 - sounded) } else { 0 }
+  if sitting.puzzle.request is some(request) and grants(meeting, request.wish.seat, plan) {
+    points += 3
+    @owes_vote[request.wish.seat] = true
+  }
+
   for seat in 0..seats {
     if @standings[seat] is :square {
       if plan.deals[seat] is not none { @standings[seat] = :owed }
@@ -232,6 +242,7 @@ pub fn Books.enter(edit self, sitting: Sitting) -> Int {
     } else {
       if @standings[seat] is :owed { points -= 4 }
       @standings[seat] = :grudge
+      @owes_vote[seat] = false
     }
   }
 

@@ -3,11 +3,12 @@ import random
 import ./dealer { Puzzle, Round }
 import ./ledger { Change, Ledger }
 import ./meeting { Plan }
-import ./members { seats }
+import ./members { Seat, seats }
 import ./sitting { Sitting }
 import ./voting { Minutes }
 
 pub const points_for_carrying = 10
+pub const points_for_granting = 3
 pub const points_for_breaking_a_promise = -4
 
 // All that happened at one meeting.
@@ -16,6 +17,8 @@ pub data Record {
   plan: Plan,
   minutes: Minutes,
   changes: [Change; seats],
+  // The member whose request was granted.
+  obliged: Seat?,
   // As the meeting left it.
   ledger: Ledger,
   // The favors and soundings that the chair had no need of.
@@ -32,19 +35,27 @@ pub fn Record.of(sitting: Sitting) -> Record {
 
   meeting = sitting.meeting()
   minutes = meeting.hold(sitting.plan)
+  var obliged: Seat? = none
+  if sitting.puzzle.request is some(request) and request.is_granted_by(minutes) {
+    obliged = request.wish.seat
+  }
+
   var ledger = copy meeting.ledger
-  changes = ledger.settle(sitting.plan.deals, meeting.supported(minutes))
+  changes = ledger.settle(sitting.plan.deals, meeting.supported(minutes), obliged)
   spare = sitting.favors_left() + sitting.soundings_left
-  Record { puzzle: sitting.puzzle, plan: sitting.plan, minutes, changes, ledger, spare }
+  Record { puzzle: sitting.puzzle, plan: sitting.plan, minutes, changes, obliged, ledger, spare }
 }
 
 pub fn Record.is_carried(self) -> Bool { @minutes.adopted == :proposal }
+
+pub fn Record.is_granted(self) -> Bool { @obliged is not none }
 
 pub fn Record.count(self, change: Change) -> Int { @changes.count(each => each == change) }
 
 pub fn Record.points(self) -> Int {
   won = if @is_carried() { points_for_carrying + @spare } else { 0 }
-  won + points_for_breaking_a_promise * @count(:promise_broken)
+  granted = if @is_granted() { points_for_granting } else { 0 }
+  won + granted + points_for_breaking_a_promise * @count(:promise_broken)
 }
 
 pub type Term { pub readonly seed: u32, pub readonly records: List<Record> }

@@ -1,4 +1,4 @@
-import ./fixtures { arrange, circle_puzzle, meddle }
+import ./fixtures { arrange, circle_puzzle, deals, meddle, motions }
 import ./meeting { Meeting }
 import ./model
 
@@ -9,6 +9,7 @@ test "a whole term can be won without breaking a promise" {
     arrange(edit sitting, opened.puzzle.solution)
     record = term.bang_gavel(sitting)
     expect record.is_carried() and record.count(:promise_broken) == 0
+    expect record.is_granted() == (record.puzzle.request is not none)
   }
 
   expect term.records.size == 6 and term.records.any(record => record.count(:promise_kept) > 0)
@@ -17,7 +18,7 @@ test "a whole term can be won without breaking a promise" {
 test "a chair who changes nothing loses every meeting" {
   var term = Term.new(each(1, 2))
   while term.open_meeting() is some(sitting) { expect not term.bang_gavel(sitting).is_carried() }
-  expect term.points() == 0
+  expect term.points() == 0 and not term.records.any(record => record.is_granted())
 }
 
 test "a win scores more for what was left unspent, and a broken promise costs" {
@@ -69,7 +70,7 @@ test "the favors, debts, grudges and points of a term agree with a plain model" 
     points += books.enter(sitting)
     _ = term.bang_gavel(sitting)
     expect term.ledger().standings == books.standings and term.ledger().favors == books.favors
-    expect term.points() == points
+    expect term.ledger().owes_vote == books.owes_vote and term.points() == points
   }
 }
 
@@ -90,4 +91,29 @@ test "the turn to ask goes round with the term's number and the meeting's" {
 
 test "a member is passed over if the agenda as dealt would grant their request" {
   expect idle_askers(5)[..2] == ["Mrs. Bloom", "Mrs. Bloom"]
+}
+
+// Says who asked at a term's first meeting, and how this plan fared.
+fn first_meeting(seed: u32, agenda: Str, backers: [(Seat, Str)]) -> Text {
+  var term = Term.new(seed), sitting = term.open_meeting() else panic("the term has just begun")
+  arrange(edit sitting, Plan { agenda: motions(agenda), deals: deals(backers) })
+  record = term.bang_gavel(sitting)
+  asker = record.puzzle.request?.wish.seat else panic("nobody asked")
+  fate = if term.ledger().owes_vote[asker] { "granted" } else { "missed" }
+  "{model.names[asker]} {fate}, {record.minutes.adopted.letter} adopted, {record.points()}"
+}
+
+test first_meeting {
+  6, "XACB★", []                   => "Mr. Pruitt granted, ★ adopted, 19"
+  6, "CAB★", []                    => "Mr. Pruitt missed, ★ adopted, 16"
+  6, "XA★BC", []                   => "Mr. Pruitt granted, C adopted, 3"
+  5, "ACBY★", []                   => "Mrs. Bloom granted, ★ adopted, 19"
+  2, "CAB★", []                    => "Dr. Okafor granted, ★ adopted, 19"
+  2, "CABX★", []                   => "Dr. Okafor missed, ★ adopted, 16"
+  3, "ABXC★", [(1, "★"), (4, "★")] => "Major Haddock granted, ★ adopted, 16"
+  3, "CAB★", []                    => "Major Haddock missed, ★ adopted, 16"
+  4, "CAB★X", []                   => "Ms. Vance granted, ★ adopted, 19"
+  4, "CAB★", []                    => "Ms. Vance missed, ★ adopted, 16"
+  11, "ACYB★", []                  => "Lady Thistle granted, ★ adopted, 19"
+  11, "ACB★", []                   => "Lady Thistle missed, ★ adopted, 16"
 }
