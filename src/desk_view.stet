@@ -8,6 +8,7 @@ import ./ledger { starting_favors }
 import ./look { Room, bad, cell, good, letter, marker, muted, run, wary }
 import ./meeting { soundings }
 import ./members { Seat, majority, seats }
+import ./requests { Request }
 import ./voices
 import ./voting { Deals, Motion }
 
@@ -75,44 +76,59 @@ fn agenda_panel(desk: Desk, room: Room) {
   plan = desk.sitting.plan
   stances = desk.sitting.stances()
   outlook = forecast.adoption(stances, plan.deals, plan.agenda)
-  standing = forecast.standing(stances, plan.deals, plan.agenda)
-  in_play = Motion.all.filter(motion => motion.is_decoy or plan.agenda.has(motion))
-
   title = "Agenda: {verdict(outlook)}"
   border = look.for_outlook(outlook)
-  ui.panel(
-    title,
-    height: :weighted(11),
-    gap: room.gap,
-    padding: (1, 0),
-    border_style: border,
-    () => {
-      agenda_row(
-        [run("    Called in this order", muted)],
-        [run("Would beat", muted)],
-        [run("The clerk expects", muted)],
-      )
+  ui.panel(title, height: :weighted(11), padding: (1, 0), border_style: border, () => {
+    ui.column(height: :fill, gap: room.gap, () => agenda_rows(desk, stances))
 
-      for position, motion in plan.agenda {
-        is_selected = position == desk.item
-        style = if motion is :proposal { look.for_motion(motion) } else { Style {} }
-        name = run(desk.dispute.title(motion), Style { ..style, reverse: is_selected })
-        agenda_row(
-          [marker(is_selected), letter(motion), run(" "), name],
-          victims(stances, plan.deals, motion, in_play),
-          expectation(stances, plan.deals, standing, position, motion),
-        )
-      }
+    // The smallest screen has no row to spare, so this is written in the panel's lower border.
+    if desk.sitting.puzzle.request is some(request) {
+      ui.overlay(:below, () => request_row(desk, stances, request))
+    }
+  })
+}
 
-      for decoy in in_play.filter(motion => not plan.agenda.has(motion)) {
-        agenda_row(
-          [marker(false), letter(decoy), run(" {desk.dispute.title(decoy)}", muted)],
-          victims(stances, plan.deals, decoy, in_play),
-          [run("decoy, in your drawer", muted)],
-        )
-      }
-    },
+fn request_row(desk: Desk, stances: Stances, request: Request) {
+  plan = desk.sitting.plan
+  outlook = forecast.granting(stances, plan.deals, plan.agenda, request)
+  asked = voices.plainly(request, is_brief: true)
+  cell([run(" {asked} "), run("{request_mark(outlook)} ", look.for_outlook(outlook))], :fit)
+}
+
+table request_mark(outlook: Outlook) -> Str {
+  :sure     => "✓ will be granted"
+  :in_doubt => "? unsure"
+  :hopeless => "✗ won't be granted"
+}
+
+fn agenda_rows(desk: Desk, stances: Stances) {
+  plan = desk.sitting.plan
+  standing = forecast.standing(stances, plan.deals, plan.agenda)
+  in_play = Motion.all.filter(motion => motion.is_decoy or plan.agenda.has(motion))
+  agenda_row(
+    [run("    Called in this order", muted)],
+    [run("Would beat", muted)],
+    [run("The clerk expects", muted)],
   )
+
+  for position, motion in plan.agenda {
+    is_selected = position == desk.item
+    style = if motion is :proposal { look.for_motion(motion) } else { Style {} }
+    name = run(desk.dispute.title(motion), Style { ..style, reverse: is_selected })
+    agenda_row(
+      [marker(is_selected), letter(motion), run(" "), name],
+      victims(stances, plan.deals, motion, in_play),
+      expectation(stances, plan.deals, standing, position, motion),
+    )
+  }
+
+  for decoy in in_play.filter(motion => not plan.agenda.has(motion)) {
+    agenda_row(
+      [marker(false), letter(decoy), run(" {desk.dispute.title(decoy)}", muted)],
+      victims(stances, plan.deals, decoy, in_play),
+      [run("decoy, in your drawer", muted)],
+    )
+  }
 }
 
 fn agenda_row(take name: List<Run>, take beats: List<Run>, take expected: List<Run>) {

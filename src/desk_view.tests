@@ -203,6 +203,22 @@ fn check_member_row(line: Str, sitting: Sitting, seat: Seat) {
     or (said.starts_with("{debt} ? unsure") and sitting.is_hidden.has(true))
 }
 
+fn check_request_row(line: Str, sitting: Sitting) {
+  said = line.replace("╰", "").replace("╯", "").replace("─", "").trim()
+  request = sitting.puzzle.request else {
+    expect said == ""
+    return
+  }
+
+  meeting = sitting.puzzle.meeting
+  asked = model.request_in_words(meeting, request.wish.seat)
+    .replace("more than one roll call", "more than once")
+    .replace("a roll call with", "with")
+  is_granted = model.grants(meeting, request.wish.seat, sitting.plan)
+  mark = if is_granted { "✓ will be granted" } else { "✗ won't be granted" }
+  expect said == "{asked} {mark}" or (said == "{asked} ? unsure" and sitting.is_hidden.has(true))
+}
+
 test "all that the desk says is true, and it's in no doubt unless someone is hidden" (seed: u32) {
   set_time_limit(120s)
   var rng = random.new(seed)
@@ -224,6 +240,7 @@ test "all that the desk says is true, and it's in no doubt unless someone is hid
     favors = sitting.puzzle.meeting.ledger.favors - model.cost(sitting.plan.deals)
     expect lines[0].contains("Favors {"●".repeat(favors)}{"○".repeat(4 - favors)} ")
     check_agenda_panel(lines[1..], sitting)
+    check_request_row(lines[11], sitting)
     for seat in 0..seats { check_member_row(lines[13 + seat], sitting, seat) }
   }
 }

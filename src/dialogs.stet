@@ -3,6 +3,7 @@ import extra/term_ui as ui
 import ./desk { Desk }
 import ./look { bad, cell, run, strong, wary }
 import ./members { seats }
+import ./voices
 
 const rules = """
   Hardly anyone likes your proposal, ★. But you set the agenda, and this committee's majorities run in circles. The first two items go to a vote, the winner faces the next, and the last one standing is adopted.
@@ -46,7 +47,7 @@ pub fn help() -> Bool {
   closed
 }
 
-// Introduces a meeting, and says who has come to collect.
+// Introduces a meeting, and says who has come to collect, and who has come to ask.
 pub fn briefing(desk: Desk) -> Bool {
   meeting = desk.sitting.meeting()
   var closed = false
@@ -70,6 +71,13 @@ pub fn briefing(desk: Desk) -> Bool {
           style: bad,
         )
       }
+    }
+
+    if desk.sitting.puzzle.request is some(request) {
+      ui.column(() => {
+        ui.text("“{voices.plea(request)}”")
+        ui.text("{voices.plainly(request)}.", style: strong)
+      })
     }
 
     if meeting.is_last {

@@ -18,7 +18,7 @@ fn briefing_for(dispute: Dispute, puzzle: Puzzle) -> Text {
   text.words().list().join(" ")
 }
 
-test "a briefing says just what's owed, to whom, whatever the state of the ledger" {
+test "a briefing says just what's owed and asked, and by whom, whatever the state of the ledger" {
   set_time_limit(120s)
   round = each(Round.fifth, :last)
   longest = List
@@ -27,7 +27,7 @@ test "a briefing says just what's owed, to whom, whatever the state of the ledge
     else panic("there are disputes")
   for index, ledger in reachable_ledgers() {
     var rng = random.stream(Int(round), index)
-    puzzle = dealer.deal(edit rng, round, ledger)
+    puzzle = dealer.with_request(dealer.deal(edit rng, round, ledger), index + 1)
 
     var lines = List<Text>()
     for seat, standing in ledger.standings {
@@ -40,6 +40,11 @@ test "a briefing says just what's owed, to whom, whatever the state of the ledge
         lines.push("{model.names[seat]} bears a grudge, and ranks ★ last.")
         lines.push("To make amends, see that {favorite} wins a roll call.")
       }
+    }
+
+    if puzzle.request is some(request) {
+      lines.push("“{voices.plea(request)}”")
+      lines.push("{model.request_in_words(puzzle.meeting, request.wish.seat)}.")
     }
 
     if round is :last {

@@ -151,6 +151,21 @@ pub fn is_granted(meeting: Meeting, asker: Seat, won: [Motion], votes: [Int]) ->
   }
 }
 
+// What the member in this seat asks, in the briefing's words.
+pub fn request_in_words(meeting: Meeting, asker: Seat) -> Text {
+  favorite = meeting.rankings[asker][0].letter
+  terms: List<Text> = [
+    "{favorite} win the first roll call",
+    "a decoy win a roll call",
+    "no motion win more than one roll call",
+    "{favorite} win two or more roll calls",
+    "★ win two or more roll calls",
+    "{favorite} win a roll call with at least five votes",
+  ]
+
+  "{names[asker]} asks that {terms[asker]}"
+}
+
 // Whether the agenda can be finished so that it's sure to win honestly and to grant the request.
 fn can_finish(meeting: Meeting, hidden: [Seat], asker: Seat, plan: Plan, rest: [Motion]) -> Bool {
   if rest.is_empty() {

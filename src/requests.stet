@@ -1,5 +1,5 @@
 // What members ask of the chair, and whether a meeting's roll calls granted it.
-import ./members { Seat }
+import ./members { Member, Seat }
 import ./voting { Minutes, Motion }
 
 // Each member who trades has their own. These are in the order that they sit.
@@ -14,6 +14,8 @@ pub table Wish     | seat: Seat {
 
 // `favorite` is the asker's, which even a hidden member declares.
 pub data Request { wish: Wish, favorite: Motion }
+
+pub fn Request.asker(self) -> Member { members.at(@wish.seat) }
 
 const landslide_votes = 5
 

@@ -1,6 +1,7 @@
 // These tests play whole terms by key, on the smallest screen unless they say otherwise.
 import random
 import ./desk { Desk }
+import ./fixtures { motions }
 import ./members { seats }
 import ./model
 import ./voting { Motion, no_deals }
@@ -33,17 +34,19 @@ fn Player.select(edit self, position: Int?) {
   _ = @press("k".repeat(7) + "j".repeat(position else panic("it isn't on the agenda")))
 }
 
-fn Player.enter_solution(edit self) {
-  solution = @desk().sitting.puzzle.solution
-  while not solution.agenda.all(motion => @desk().sitting.plan.agenda.has(motion)) {
-    _ = @press("d")
-  }
+// Brings out any decoy that's in this agenda, and puts the items in its order.
+fn Player.arrange(edit self, agenda: [Motion]) {
+  while not agenda.all(motion => @desk().sitting.plan.agenda.has(motion)) { _ = @press("d") }
 
-  for motion in solution.agenda {
+  for motion in agenda {
     @select(@desk().sitting.plan.agenda.find(motion))
     _ = @press("l".repeat(7))
   }
+}
 
+fn Player.enter_solution(edit self) {
+  solution = @desk().sitting.puzzle.solution
+  @arrange(solution.agenda)
   for seat in 0..seats {
     backed = solution.deals[seat] else continue
     @select(solution.agenda.find(backed))
@@ -476,4 +479,19 @@ test "too small a terminal shows just the notice, and the game waits as it was" 
 fn random_keys(edit rng: random.Rng) -> Text {
   keys = "jlhd1sprg?  \r"
   List.filled_by(rng.below(6), _ => "{Char(keys[rng.below(keys.size)])}").join("")
+}
+
+test "the briefing gives a request, and the desk keeps it in view with the clerk's forecast" {
+  var player = Player { app: App.new(11) }
+  expect player.dialog().contains(
+    "One expects A to win handsomely.” Lady Thistle asks that A win a roll call with at least five votes."
+  )
+
+  asked = "Lady Thistle asks that A win with at least five votes"
+  player.session.resize(each((80, 24), (80, 40), (120, 24), (200, 60)))
+  _ = player.press(" ")
+  player.arrange(motions("ACYB★"))
+  expect player.press("").contains("{asked} ? unsure")
+  expect player.press("4s").contains("{asked} ✓ will be granted")
+  expect player.press("g   ").contains("A wins 5–2, and goes on to face B.")
 }

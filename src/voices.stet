@@ -1,5 +1,6 @@
 // Who the members are, and what they say.
 import ./members { Member }
+import ./requests { Request }
 
 pub data Voice {
   portrait: Text,
@@ -61,4 +62,36 @@ pub fn of(member: Member) -> Voice {
       when_betrayed: "I forgive you, of course.",
     }
   }
+}
+
+// A request in the member's own voice.
+pub fn plea(request: Request) -> Text {
+  favorite = request.favorite.letter
+  match request.wish {
+    :first_win =>
+      "I'd like {favorite} in the front window. First thing, mind, while there's passing trade."
+    :decoy_win => "Do bring one of your silly ones, and let it win something. I shan't tell a soul."
+    :no_second_win => "I should like a new winner every time. Repetition is so inelegant."
+    :two_wins => "Any fool can take a hill. I want {favorite} to take it and hold it."
+    :two_for_proposal =>
+      "Show me how you sell a thing that nobody wants. Twice, so that I can take notes."
+    :landslide => "One does not scrape home. One expects {favorite} to win handsomely."
+  }
+}
+
+// The same, plainly. `is_brief` leaves room for the clerk's forecast on the narrowest screen.
+pub fn plainly(request: Request, is_brief: Bool = false) -> Text {
+  favorite = request.favorite.letter
+  terms = match request.wish {
+    :first_win => "{favorite} win the first roll call"
+    :decoy_win => "a decoy win a roll call"
+    :no_second_win if is_brief => "no motion win more than once"
+    :no_second_win => "no motion win more than one roll call"
+    :two_wins => "{favorite} win two or more roll calls"
+    :two_for_proposal => "★ win two or more roll calls"
+    :landslide if is_brief => "{favorite} win with at least five votes"
+    :landslide => "{favorite} win a roll call with at least five votes"
+  }
+
+  "{request.asker().title} asks that {terms}"
 }
