@@ -30,7 +30,7 @@ pub fn show(edit chamber: Chamber, title: Str, room: Room) -> Bool {
 
 // The roll calls so far, and the challengers still to come.
 fn ladder(chamber: Chamber, room: Room) {
-  ui.panel("Minutes", gap: room.gap, padding: (1, 0), () => {
+  ui.panel(ladder_title(chamber), gap: room.gap, padding: (1, 0), () => {
     for position, call in chamber.record.minutes.roll_calls {
       is_holder_known = position == 0 or chamber.is_decided(position - 1)
       holder = if is_holder_known { letter(call.holder) } else { run("?", muted) }
@@ -55,6 +55,15 @@ fn ladder(chamber: Chamber, room: Room) {
       })
     }
   })
+}
+
+// Says how a request went, once the last roll call has been heard.
+fn ladder_title(chamber: Chamber) -> Text {
+  record = chamber.record
+  request = record.puzzle.request else return "Minutes"
+  if not chamber.is_decided(record.minutes.roll_calls.size - 1) { return "Minutes" }
+  fate = if record.is_granted() { "was granted" } else { "wasn't granted" }
+  "Minutes: {request.asker().title}'s request {fate}"
 }
 
 fn tally(call: RollCall) -> Text {

@@ -115,6 +115,15 @@ test "every vote, reason and tally on the screen is the model's" (seed: u32) {
     expect screen.contains("Without your deals") == (unbought > 3)
     expect unbought <= 3
       or screen.contains("{loser.letter} would have won {unbought}–{seats - unbought}")
+
+    // The minutes don't give away how a request went before the last roll call does.
+    if sitting.puzzle.request is some(request) and call == plan.agenda.size - 2 {
+      fate = if model.grants(meeting, request.wish.seat, plan) { "was" } else { "wasn't" }
+      expect screen.contains("Minutes: {model.names[request.wish.seat]}'s request {fate} granted ")
+    } else {
+      expect not screen.contains("request")
+    }
+
     holder = winner
   }
 }

@@ -1,28 +1,21 @@
 // The screen after a meeting: what was adopted, who's pleased or aggrieved, and the score.
 import extra/term_ui as ui
 import extra/tui { Run }
+import ./dealer { Puzzle }
 import ./disputes { Dispute }
 import ./ledger { starting_favors }
 import ./look { bad, good, letter, muted, run, strong, wary }
-import ./meeting { Plan }
 import ./members { Seat, seats }
-import ./term { Record, points_for_breaking_a_promise, points_for_carrying }
+import ./term { Record, points_for_breaking_a_promise, points_for_carrying, points_for_granting }
 import ./voices
 
 pub fn show(dispute: Dispute, record: Record, title: Str) {
   look.header(title, [run("Favors ")] + look.tokens(record.ledger.favors, starting_favors))
   result_panel(dispute, record)
-  ui.panel("In the corridor", height: :fill, padding: (1, 0), () => {
-    if record.count(:unchanged) == seats {
-      ui.text("Nobody is waiting for you. You owe nothing.", style: muted)
-    }
-
-    for seat in 0..seats { reaction(record, seat) }
-  })
-
-  if not record.is_carried() or record.count(:promise_broken) > 0 {
+  ui.panel("In the corridor", height: :fill, padding: (1, 0), () => corridor(record))
+  if not record.is_carried() or record.count(:promise_broken) > 0 or record.is_missed() {
     ui.panel("It comes to you in the bath", padding: (1, 0), () => {
-      ui.styled_text(advice(record.puzzle.solution))
+      ui.styled_text(advice(record.puzzle))
     })
   }
 
@@ -51,12 +44,51 @@ fn scoring(record: Record) -> Text {
     parts.push("{record.spare} for what you didn't use")
   }
 
+  if record.is_granted() { parts.push("{points_for_granting} for the request") }
+
   broken = record.count(:promise_broken)
   if broken > 0 {
     parts.push("{broken * points_for_breaking_a_promise} for your broken word")
   }
 
   if parts.is_empty() { "No points." } else { "Points: {parts.join(", ")}." }
+}
+
+fn corridor(record: Record) {
+  if record.puzzle.request is some(request) {
+    news = if record.is_granted() {
+      run(" had their request granted, and owes you a vote.", good)
+    } else {
+      run(" didn't have their request granted, and lets it go.", muted)
+    }
+
+    ui.styled_text([run(request.asker().title, strong), news])
+  }
+
+  if record.count(:unchanged) == seats {
+    quiet = if record.puzzle.request is none { "Nobody is waiting for you. " } else { "" }
+    ui.text("{quiet}You owe nothing.", style: muted)
+  }
+
+  for seat in 0..seats { reaction(record, seat) }
+  canceled_votes(record)
+}
+
+// These share a line, since the smallest screen may have room for no more.
+fn canceled_votes(record: Record) {
+  var names = List<Text>()
+  for seat in 0..seats {
+    if record.cancels_vote(seat) { names.push(members.at(seat).title) }
+  }
+
+  last = names.pop() else return
+  who = if names.is_empty() {
+    "{last} no longer owes"
+  } else {
+    "{names.join(", ")} and {last} no longer owe"
+  }
+
+  ui.text("{who} you a vote.", style: bad)
 }
 
 fn reaction(record: Record, seat: Seat) {
@@ -81,8 +113,10 @@ fn reaction(record: Record, seat: Seat) {
   if not remark.is_empty() { ui.text("  “{remark}”") }
 }
 
-fn advice(solution: Plan) -> List<Run> {
-  var runs: List<Run> = [run("You could have won, with a clear conscience, by calling")]
+fn advice(puzzle: Puzzle) -> List<Run> {
+  solution = puzzle.solution
+  feat = if puzzle.request is none { "won" } else { "won and granted the request" }
+  var runs: List<Run> = [run("You could have {feat}, with a clear conscience, by calling")]
   for motion in solution.agenda { runs += [run(" "), letter(motion)] }
 
   var joiner = " with"

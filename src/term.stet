@@ -50,6 +50,13 @@ pub fn Record.is_carried(self) -> Bool { @minutes.adopted == :proposal }
 
 pub fn Record.is_granted(self) -> Bool { @obliged is not none }
 
+pub fn Record.is_missed(self) -> Bool { @puzzle.request is not none and not @is_granted() }
+
+// This member owed the chair a vote, and their new grudge has canceled it.
+pub fn Record.cancels_vote(self, seat: Seat) -> Bool {
+  @puzzle.meeting.ledger.owes_vote[seat] and @changes[seat] is :promise_broken
+}
+
 pub fn Record.count(self, change: Change) -> Int { @changes.count(each => each == change) }
 
 pub fn Record.points(self) -> Int {

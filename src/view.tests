@@ -495,3 +495,55 @@ test "the briefing gives a request, and the desk keeps it in view with the clerk
   expect player.press("4s").contains("{asked} ✓ will be granted")
   expect player.press("g   ").contains("A wins 5–2, and goes on to face B.")
 }
+
+// From the desk, calls this agenda, and returns the outcome's screen.
+fn Player.call(edit self, agenda: Str) -> Text {
+  @arrange(motions(agenda))
+  unboxed(@sit_through_votes())
+}
+
+// At the desk of a term's first meeting.
+fn seated(seed: u32) -> Player {
+  var player = Player { app: App.new(seed) }
+  _ = player.press(" ")
+  player
+}
+
+test "granting a request scores 3, and missing it brings advice that grants it" {
+  var player = Player { app: App.new(6) }, other = seated(6)
+  expect player.dialog().contains("Mr. Pruitt asks that A win the first roll call.")
+  _ = player.press(" ")
+  granted = player.call("XACB★")
+  expect granted.contains("10 for carrying, 6 for what you didn't use, 3 for the request.")
+  expect granted.contains("Mr. Pruitt had their request granted, and owes you a vote.")
+  expect not granted.contains("You could have")
+
+  missed = other.call("CAB★")
+  expect missed.contains("Points: 10 for carrying, 6 for what you didn't use.")
+  expect missed.contains("Mr. Pruitt didn't have their request granted, and lets it go.")
+  expect missed.contains(
+    "won and granted the request, with a clear conscience, by calling A X C B ★."
+  )
+  other = seated(6)
+  expect other.call("AXCB★") == granted
+}
+
+test "a request can be granted in a defeat, and the minutes say so" {
+  var player = seated(6)
+  outcome = player.call("XA★BC")
+  expect outcome.contains("Resolved: C ") and outcome.contains("Points: 3 for the request.")
+  _ = player.press(" ")
+  player.pass_meetings(5)
+  expect player.minute_book()[0] == "Defeated 3"
+  expect player.press("1").contains("Minutes: Mr. Pruitt's request was granted")
+  expect unboxed(player.press("llll")) == outcome
+  expect player.press(" 2").contains("Minutes: Mrs. Bloom's request wasn't granted")
+}
+
+test "a member whose request was granted doesn't ask again while they owe the vote" {
+  var player = seated(5)
+  expect player.call("ACBY★").contains("Mrs. Bloom had their request granted")
+  expect player.app.term.points() == 19
+  _ = player.press(" ")
+  expect player.dialog().contains("Dr. Okafor asks that no motion win more than one roll call.")
+}
