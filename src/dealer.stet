@@ -61,11 +61,12 @@ const nobody = [false; seats]
 // grudges, no meeting may have enough.
 const patience = 40
 
-// The plan is in order and deals with nobody who's hidden. Whatever those members think, it carries
-// the proposal and keeps every promise.
+// The plan is in order, is paid for in favors, and deals with nobody who's hidden. Whatever those
+// members think, it carries the proposal and keeps every promise.
 spec fn is_sure_win(meeting: Meeting, is_hidden: [Bool; seats], plan: Plan) -> Bool {
   meeting.allows_agenda(plan.agenda)
     and meeting.ledger.can_afford(plan.deals)
+    and plan.is_called_in == nobody
     and meeting.has_backers_for(plan)
     and (every seat in 0..seats { not is_hidden[seat] or plan.deals[seat] is none })
     and every rankings: Rankings {
@@ -233,6 +234,7 @@ fn clerk_vouches_for(meeting: Meeting, is_hidden: [Bool; seats], plan: Plan) -> 
 
   stances = meeting.stances(is_hidden)
   meeting.allows(plan)
+    and plan.is_called_in == nobody
     and all_seats().all(seat => not is_hidden[seat] or plan.deals[seat] is none)
     and forecast.adoption(stances, plan.deals, plan.agenda) == :sure
     and meeting.promised().all(motion => {

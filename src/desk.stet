@@ -119,5 +119,6 @@ fn Desk.explain(self, refusal: Refusal) -> Text {
     :not_sounded_out => "{name} won't talk terms until you've sounded them out (s)."
     :ranks_it_last => "{name} ranks {@motion().letter} last, and won't back it at any price."
     :too_few_favors => "You haven't enough favors left for {name}."
+    :owes_no_vote => "{name} doesn't owe you a vote."
   }
 }

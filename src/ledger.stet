@@ -52,6 +52,11 @@ pub fn Ledger.may_ask(self, seat: Seat) -> Bool {
   @standings[seat] is :square and not @owes_vote[seat]
 }
 
+// A vote that's owed has to wait while the chair owes that member support.
+pub fn Ledger.can_call_in(self, seat: Seat) -> Bool {
+  @owes_vote[seat] and @standings[seat] is :square
+}
+
 // Returns none if this member won't trade, as nobody will who's still waiting for support.
 pub fn Ledger.price(self, seat: Seat) -> Price? {
   if @standings[seat] is :square { members.at(seat).price } else { none }
@@ -85,13 +90,14 @@ pub fn Ledger.can_afford(self, deals: Deals) -> Bool {
   @cost(deals) is some(total) and total <= @favors
 }
 
-// Closes the books on a meeting. `supported` says whose favorite won a roll call, and `obliged`
-// whose request was granted.
+// Closes the books on a meeting. `deals` are those that were paid for in favors. `supported` says
+// whose favorite won a roll call, and `obliged` whose request was granted.
 pub fn Ledger.settle(
   edit self,
   deals: Deals,
   supported: [Bool; seats],
   obliged: Seat? = none,
+  is_called_in: [Bool; seats] = [false; seats],
 ) -> [Change; seats] {
   require @can_afford(deals)
 
@@ -113,10 +119,11 @@ pub fn Ledger.settle(
       and (result[seat] == :grudge_forgiven) == (was == :grudge and supported[seat])
   }
 
-  // A vote is owed for a request that was granted, until a grudge cancels it.
+  // A vote is owed for a request that was granted, until it's used or a grudge cancels it.
   claim every seat in 0..seats {
     @owes_vote[seat]
-      == (((old @owes_vote)[seat] or obliged == some(seat)) and @standings[seat] != :grudge)
+      == ((((old @owes_vote)[seat] and not is_called_in[seat]) or obliged == some(seat))
+        and @standings[seat] != :grudge)
   }
 
   var changes = [Change.unchanged; seats], standings = @standings, favors = Int(@favors)
@@ -124,6 +131,7 @@ pub fn Ledger.settle(
   for seat in 0..seats {
     changes[seat] = change(@standings[seat], deals[seat] is not none, supported[seat])
     standings[seat] = changes[seat].leaves
+    if is_called_in[seat] { owes_vote[seat] = false }
     if obliged == some(seat) { owes_vote[seat] = true }
     if standings[seat] is :grudge { owes_vote[seat] = false }
     if members.at(seat).price is some(price) {

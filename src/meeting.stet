@@ -20,7 +20,26 @@ pub data Meeting {
 }
 
 // Everything that the chair has arranged by the time the gavel falls.
-pub data Plan { agenda: Agenda, deals: Deals = no_deals }
+pub data Plan {
+  agenda: Agenda,
+  deals: Deals = no_deals,
+  // These members' deals are for a vote that they owed, and take no favors.
+  is_called_in: [Bool; seats] = [false; seats],
+}
+
+// The deals that are paid for in favors.
+pub fn Plan.bought(self) -> Deals {
+  claim every seat in 0..seats {
+    result[seat] == if @is_called_in[seat] { none } else { @deals[seat] }
+  }
+
+  var deals = @deals
+  for seat in 0..seats {
+    if @is_called_in[seat] { deals[seat] = none }
+  }
+
+  deals
+}
 
 pub fn Meeting.favorite(self, seat: Seat) -> Motion { @rankings[seat][0] }
 
@@ -93,13 +112,25 @@ pub spec fn Meeting.has_backers_for(self, plan: Plan) -> Bool {
   }
 }
 
+// Every vote that's called in is for a deal, with a member who owes it and isn't owed support.
+pub spec fn Meeting.is_owed_votes_for(self, plan: Plan) -> Bool {
+  every seat in 0..seats {
+    if plan.is_called_in[seat] {
+      plan.deals[seat] is not none
+        and @ledger.owes_vote[seat]
+        and @ledger.standings[seat] == :square
+    }
+  }
+}
+
 pub fn Meeting.allows(self, plan: Plan) -> Bool {
   spec private_deals =
     range_list(0, seats).count(seat => { @is_private[seat] and plan.deals[seat] is not none })
 
   claim result
     == (@allows_agenda(plan.agenda)
-      and @ledger.can_afford(plan.deals)
+      and @ledger.can_afford(plan.bought())
+      and @is_owed_votes_for(plan)
       and @has_backers_for(plan)
       and private_deals <= 2)
 
@@ -107,10 +138,14 @@ pub fn Meeting.allows(self, plan: Plan) -> Bool {
     if plan.deals[seat] is some(backed) {
       if not plan.agenda.has(backed) or not @would_back(seat, backed) { return false }
     }
+
+    if plan.is_called_in[seat] and (plan.deals[seat] is none or not @ledger.can_call_in(seat)) {
+      return false
+    }
   }
 
   @allows_agenda(plan.agenda)
-    and @ledger.can_afford(plan.deals)
+    and @ledger.can_afford(plan.bought())
     and @soundings_needed(plan.deals) <= soundings
 }
 

@@ -24,6 +24,15 @@ test "deals are limited by favors, and by the soundings that private members nee
   expect not allows("ABC★", [(0, "★"), (1, "★"), (2, "★")])
 }
 
+test "a vote that's called in takes no favors, and has to be owed" {
+  var meeting = circle_meeting()
+  var plan = Plan { agenda: motions("ABC★"), deals: deals([(3, "★"), (4, "★"), (5, "★")]) }
+  plan.is_called_in[5] = true
+  expect not meeting.allows(plan)
+  _ = meeting.ledger.settle(no_deals, [false; seats], obliged: 5)
+  expect meeting.allows(plan)
+}
+
 test "a member is supported if their favorite wins a roll call" {
   meeting = circle_meeting()
   plan = Plan { agenda: motions("ABC★") }

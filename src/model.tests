@@ -54,6 +54,16 @@ pub fn cost(deals: Deals) -> Int {
   total
 }
 
+// A vote that's called in takes no favors, and leaves no debt.
+pub fn paid_for(plan: Plan) -> Deals {
+  var paid = no_deals
+  for seat, deal in plan.deals {
+    if not plan.is_called_in[seat] { paid[seat] = deal }
+  }
+
+  paid
+}
+
 pub fn size(deals: Deals) -> Int { deals.count(deal => deal is not none) }
 
 // Every set of at most `limit` deals that the chair could make for these motions.
@@ -240,9 +250,16 @@ pub fn Books.enter(edit self, sitting: Sitting) -> Int {
   plan = sitting.plan
   won = winners(meeting, plan.agenda, plan.deals)
 
-  @favors -= cost(plan.deals)
+  @favors -= cost(paid_for(plan))
   sounded = meeting.is_private.count(is_set => is_set) - sitting.is_hidden.count(is_set => is_set)
   var points = if won.last() == some(:proposal) { 10 + @favors + (2 - sounded) } else { 0 }
+  for seat in 0..seats {
+    if plan.is_called_in[seat] {
+      expect @owes_vote[seat] and @standings[seat] is :square
+      @owes_vote[seat] = false
+    }
+  }
+
   if sitting.puzzle.request is some(request) and grants(meeting, request.wish.seat, plan) {
     points += 3
     @owes_vote[request.wish.seat] = true
@@ -250,7 +267,7 @@ pub fn Books.enter(edit self, sitting: Sitting) -> Int {
 
   for seat in 0..seats {
     if @standings[seat] is :square {
-      if plan.deals[seat] is not none { @standings[seat] = :owed }
+      if paid_for(plan)[seat] is not none { @standings[seat] = :owed }
     } else if won.has(meeting.rankings[seat][0]) {
       @favors += prices[seat]
       @standings[seat] = :square

@@ -17,7 +17,9 @@ pub type Sitting {
   // Nothing is dropped from the agenda or repeated, and it has at most one decoy.
   claim @puzzle.meeting.allows_agenda(@plan.agenda)
   // The chair never promises more than the favors in hand.
-  claim @puzzle.meeting.ledger.can_afford(@plan.deals)
+  claim @puzzle.meeting.ledger.can_afford(@plan.bought())
+  // Nor is a vote called in that isn't owed.
+  claim @puzzle.meeting.is_owed_votes_for(@plan)
   // A deal in force is for a motion on the agenda, which its member doesn't rank last.
   claim @puzzle.meeting.has_backers_for(@plan)
   // Only a private member is hidden, and nobody who's hidden has made a deal.
@@ -38,6 +40,7 @@ pub type Refusal =
   | not_sounded_out
   | ranks_it_last
   | too_few_favors
+  | owes_no_vote
 
 // The agenda is as it was dealt, with no deals, and the chair has both soundings.
 pub spec fn Sitting.is_untouched(self) -> Bool {
@@ -65,10 +68,10 @@ pub fn Sitting.stances(self) -> Stances {
 
 pub fn Sitting.favors_left(self) -> Int {
   claim result >= 0
-  claim result == @puzzle.meeting.ledger.favors - ledger.asking_price(@plan.deals)
+  claim result == @puzzle.meeting.ledger.favors - ledger.asking_price(@plan.bought())
 
   books = @meeting().ledger
-  books.favors - (books.cost(@plan.deals) else panic("the deals are affordable"))
+  books.favors - (books.cost(@plan.bought()) else panic("the deals are affordable"))
 }
 
 pub fn Sitting.swap(edit self, position: Size, other: Size) {
@@ -77,6 +80,7 @@ pub fn Sitting.swap(edit self, position: Size, other: Size) {
   spec was = old @plan.agenda
   claim @plan.agenda == was.with_item_at(position, was[other]).with_item_at(other, was[position])
   claim @plan.deals == old @plan.deals and @is_hidden == old @is_hidden
+  claim @plan.is_called_in == old @plan.is_called_in
 
   @plan.agenda.swap(position, other)
 }
@@ -93,6 +97,10 @@ pub fn Sitting.set_decoy(edit self, decoy: Motion?) {
   claim every seat in 0..seats {
     spec was = (old @plan.deals)[seat]
     @plan.deals[seat] == if was is some(:x) | some(:y) { none } else { was }
+  }
+
+  claim every seat in 0..seats {
+    @plan.is_called_in[seat] == ((old @plan.is_called_in)[seat] and @plan.deals[seat] is not none)
   }
 
   claim @is_hidden == old @is_hidden
@@ -137,18 +145,33 @@ pub fn Sitting.refusal_to_trade(self, seat: Seat) -> Refusal? {
   }
 }
 
+fn Sitting.refusal_to_back(self, seat: Seat, motion: Motion) -> Refusal? {
+  // This comes first, so that a refusal never gives away part of a hidden ranking.
+  if @refusal_to_trade(seat) is some(refusal) { return refusal }
+  if @meeting().would_back(seat, motion) { none } else { :ranks_it_last }
+}
+
+// Every other member backs what they did, on the same terms.
+pub spec fn has_same_deals_but(seat: Seat, was: Plan, now: Plan) -> Bool {
+  every other in 0..seats {
+    other == seat
+      or (now.deals[other] == was.deals[other]
+        and now.is_called_in[other] == was.is_called_in[other])
+  }
+}
+
 // Promises support later, if the member will back the motion at this position today. It replaces
 // any earlier deal with them.
 pub fn Sitting.bargain(edit self, seat: Seat, position: Size) {
   require position < @plan.agenda.size
 
   claim if fails { self == old self }
-  claim if succeeds { @plan.deals[seat] == some(@plan.agenda[position]) }
+  claim if succeeds {
+    @plan.deals[seat] == some(@plan.agenda[position]) and not @plan.is_called_in[seat]
+  }
 
   // It changes no other deal, moves nothing and reveals nobody.
-  claim every other in 0..seats {
-    other == seat or @plan.deals[other] == (old @plan.deals)[other]
-  }
+  claim has_same_deals_but(seat, old @plan, @plan)
 
   claim @plan.agenda == old @plan.agenda and @is_hidden == old @is_hidden
 
@@ -157,41 +180,66 @@ pub fn Sitting.bargain(edit self, seat: Seat, position: Size) {
     == (not @is_hidden[seat]
       and @puzzle.meeting.would_back(seat, @plan.agenda[position])
       and (@puzzle.meeting.ledger.price(seat) is some(price)
-        and ((old @plan.deals)[seat] is not none or price <= (old self).favors_left())))
+        and ((old @plan).bought()[seat] is not none or price <= (old self).favors_left())))
 
   // A refusal doesn't give away what a hidden member ranks last.
   claim if @is_hidden[seat] {
     not (fails Refusal.ranks_it_last) and not (fails Refusal.too_few_favors)
   }
 
-  // This comes first, so that a refusal never gives away part of a hidden ranking.
-  if @refusal_to_trade(seat) is some(refusal) { fail refusal }
-
   motion = @plan.agenda[position]
-  if not @meeting().would_back(seat, motion) { fail Refusal.ranks_it_last }
+  if @refusal_to_back(seat, motion) is some(refusal) { fail refusal }
 
-  var deals = @plan.deals
+  var deals = @plan.bought()
   deals[seat] = motion
   prove every other in 0..seats {
     deals[other] is none or @puzzle.meeting.ledger.price(other) is not none
   }
 
   prove ledger.asking_price(deals)
-    == ledger.asking_price(@plan.deals)
-      + if @plan.deals[seat] is none { members.at(seat).price else 0 } else { 0 }
+    == ledger.asking_price(@plan.bought())
+      + if @plan.bought()[seat] is none { members.at(seat).price else 0 } else { 0 }
   if not @meeting().ledger.can_afford(deals) { fail Refusal.too_few_favors }
-  @plan.deals = deals
+  @plan.deals[seat] = motion
+  @plan.is_called_in[seat] = false
+}
+
+// Has a member who owes a vote back the motion at this position today. It replaces any earlier deal
+// with them, and the vote isn't used up until the gavel falls.
+pub fn Sitting.call_in(edit self, seat: Seat, position: Size) {
+  require position < @plan.agenda.size
+
+  claim if fails { self == old self }
+  claim if succeeds {
+    @plan.deals[seat] == some(@plan.agenda[position]) and @plan.is_called_in[seat]
+  }
+
+  claim has_same_deals_but(seat, old @plan, @plan)
+  claim @plan.agenda == old @plan.agenda and @is_hidden == old @is_hidden
+
+  // A deal's other rules apply, but the favors in hand make no difference.
+  claim succeeds
+    == (@puzzle.meeting.ledger.owes_vote[seat]
+      and @puzzle.meeting.ledger.price(seat) is not none
+      and not @is_hidden[seat]
+      and @puzzle.meeting.would_back(seat, @plan.agenda[position]))
+
+  claim if @is_hidden[seat] { never (fails Refusal.ranks_it_last) }
+
+  if not @meeting().ledger.owes_vote[seat] { fail Refusal.owes_no_vote }
+  motion = @plan.agenda[position]
+  if @refusal_to_back(seat, motion) is some(refusal) { fail refusal }
+  @plan.deals[seat] = motion
+  @plan.is_called_in[seat] = true
 }
 
 pub fn Sitting.call_off(edit self, seat: Seat) {
-  claim @plan.deals[seat] is none
-  claim every other in 0..seats {
-    other == seat or @plan.deals[other] == (old @plan.deals)[other]
-  }
-
+  claim @plan.deals[seat] is none and not @plan.is_called_in[seat]
+  claim has_same_deals_but(seat, old @plan, @plan)
   claim @plan.agenda == old @plan.agenda and @is_hidden == old @is_hidden
 
   @plan.deals[seat] = none
+  @plan.is_called_in[seat] = false
 }
 
 // Goes back to the agenda as dealt, with no deals. What was learned stays learned.

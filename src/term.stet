@@ -41,7 +41,12 @@ pub fn Record.of(sitting: Sitting) -> Record {
   }
 
   var ledger = copy meeting.ledger
-  changes = ledger.settle(sitting.plan.deals, meeting.supported(minutes), obliged)
+  changes = ledger.settle(
+    sitting.plan.bought(),
+    meeting.supported(minutes),
+    obliged,
+    sitting.plan.is_called_in,
+  )
   spare = sitting.favors_left() + sitting.soundings_left
   Record { puzzle: sitting.puzzle, plan: sitting.plan, minutes, changes, obliged, ledger, spare }
 }
@@ -113,9 +118,10 @@ pub fn Term.bang_gavel(edit self, sitting: Sitting) -> Record {
   // Another meeting is held just when this one wasn't marked as the last.
   claim if @open_meeting() returns next { sitting.puzzle.meeting.is_last == (next is none) }
 
-  // Each deal is carried forward as a debt.
+  // Each deal is carried forward as a debt, unless it's for a vote that was called in.
   claim every seat in 0..seats {
-    (@ledger().standings[seat] == :owed) == (sitting.plan.deals[seat] is not none)
+    (@ledger().standings[seat] == :owed)
+      == (sitting.plan.deals[seat] is not none and not sitting.plan.is_called_in[seat])
   }
 
   // Nobody holds a grudge unless they were waiting for a win for their favorite, and saw none.
