@@ -103,12 +103,12 @@ fn member_row(chamber: Chamber, seat: Seat) {
   choice = call.votes[seat].choice
   other = if choice == call.holder { call.challenger } else { call.holder }
   ranking = chamber.record.puzzle.meeting.rankings[seat]
+  deal = if chamber.record.plan.is_called_in[seat] { "called in" } else { "your deal" }
   why = match call.votes[seat].reason {
     :preference =>
       run("ranks it {place(ranking, choice)} and {other.letter} {place(ranking, other)}")
-    :deal if voting.prefers(ranking, other, choice) =>
-      run("your deal; prefers {other.letter}", wary)
-    :deal => run("your deal; would anyway", wary)
+    :deal if voting.prefers(ranking, other, choice) => run("{deal}; prefers {other.letter}", wary)
+    :deal => run("{deal}; would anyway", wary)
   }
 
   ui.row(() => {

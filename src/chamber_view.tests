@@ -65,12 +65,13 @@ fn expected_row(sitting: Sitting, seat: Seat, holder: Motion, challenger: Motion
   ranking = meeting.rankings[seat]
   choice = model.choice(meeting, sitting.plan.deals, seat, holder, challenger)
   other = if choice == holder { challenger } else { holder }
+  deal = if sitting.plan.is_called_in[seat] { "called in" } else { "your deal" }
   why = if sitting.plan.deals[seat] != some(choice) {
     "ranks it {nth(ranking, choice)} and {other.letter} {nth(ranking, other)}"
   } else if model.choice(meeting, no_deals, seat, holder, challenger) == choice {
-    "your deal; would anyway"
+    "{deal}; would anyway"
   } else {
-    "your deal; prefers {other.letter}"
+    "{deal}; prefers {other.letter}"
   }
 
   letters = ranking.map(motion => motion.letter).join(" ")

@@ -79,7 +79,7 @@ pub fn Desk.sound_out(edit self) {
 // Makes a deal for the selected motion, or calls it off if it has been made.
 pub fn Desk.toggle_deal(edit self) {
   member = members.at(@seat)
-  if @sitting.plan.deals[@seat] == some(@motion()) {
+  if @sitting.plan.bought()[@seat] == some(@motion()) {
     @sitting.call_off(@seat)
     @notice = "You call off your deal with {member.title}."
     return
@@ -99,6 +99,24 @@ pub fn Desk.toggle_deal(edit self) {
   @notice =
     "“{voices.of(member).when_offered_a_deal}” {member.title} will back {@motion().letter} today, "
       + "and {debt}."
+}
+
+// Calls in the selected member's vote for the selected motion, or calls that off if it's been done.
+pub fn Desk.toggle_call_in(edit self) {
+  name = members.at(@seat).title
+  if @sitting.plan.is_called_in[@seat] and @sitting.plan.deals[@seat] == some(@motion()) {
+    @sitting.call_off(@seat)
+    @notice = "You call off your deal with {name}, who still owes you a vote."
+    return
+  }
+
+  @sitting.call_in(@seat, @item) catch refusal {
+    @notice = @explain(refusal)
+    return
+  }
+
+  @notice = "You call in the vote that you're owed. {name} will back {@motion().letter} today, "
+    + "which takes no favors and leaves no debt."
 }
 
 pub fn Desk.start_over(edit self) {

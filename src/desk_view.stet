@@ -67,6 +67,7 @@ fn handle_keys(edit desk: Desk) {
   if ui.is_pressed(:char('d')) { desk.cycle_decoy() }
   if ui.is_pressed(:char('s')) { desk.sound_out() }
   if ui.is_pressed(:char('p')) { desk.toggle_deal() }
+  if ui.is_pressed(:char('c')) { desk.toggle_call_in() }
   if ui.is_pressed(:char('r')) { desk.start_over() }
   if ui.is_pressed(:tab) { desk.select_next_seat() }
   if look.pressed_number(seats) is some(seat) { desk.select_seat(seat) }
@@ -220,23 +221,30 @@ fn terms(desk: Desk, stances: Stances, seat: Seat) -> List<Run> {
   plan = desk.sitting.plan
   meeting = desk.sitting.meeting()
   price = members.at(seat).price else return [run("Not for sale", muted)]
+  favors = price.with_noun("favor", "favors")
+  owes_vote = meeting.ledger.owes_vote[seat]
   if plan.deals[seat] is some(backed) {
-    return [
-      run("Deal: backs ", good),
-      letter(backed),
-      run(" for {price.with_noun("favor", "favors")}", good),
-    ]
-  }
-
-  grievance = match meeting.ledger.standings[seat] {
-    :square => return [run("Asks {price.with_noun("favor", "favors")}", muted)]
-    :owed => run("Owed a win for ", wary)
-    :grudge => run("Grudge till a win for ", bad)
+    if plan.is_called_in[seat] { return [run("Vote called in: backs ", good), letter(backed)] }
+    lead = if owes_vote { "Owes a vote;" } else { "Deal:" }
+    return [run("{lead} backs ", good), letter(backed), run(" for {favors}", good)]
   }
 
   favorite = meeting.favorite(seat)
+  grievance: List<Run> = match meeting.ledger.standings[seat] {
+    :square if owes_vote => return [run("Owes a vote (c); ", good), run("asks {favors}", muted)]
+    :square => return [run("Asks {favors}", muted)]
+    :owed if owes_vote => [
+      run("Owes a vote; ", good),
+      run("owed ", wary),
+      letter(favorite),
+      run(" win", wary),
+    ]
+    :owed => [run("Owed a win for ", wary), letter(favorite)]
+    :grudge => [run("Grudge till a win for ", bad), letter(favorite)]
+  }
+
   outlook = forecast.any_win(stances, plan.deals, plan.agenda, favorite)
-  [grievance, letter(favorite), run(" {debt_mark(outlook)}", look.for_outlook(outlook))]
+  grievance + [run(" {debt_mark(outlook)}", look.for_outlook(outlook))]
 }
 
 table debt_mark(outlook: Outlook) -> Str {

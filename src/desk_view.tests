@@ -185,11 +185,16 @@ fn check_member_row(line: Str, sitting: Sitting, seat: Seat) {
 
   said = columns(line, 45, 78)
   price = model.prices[seat]
+  owes_vote = meeting.ledger.owes_vote[seat]
   debt = match meeting.ledger.standings[seat] {
+    :owed if owes_vote => "Owes a vote; owed {ranking[0]} win"
     :owed => "Owed a win for {ranking[0]}"
     :grudge => "Grudge till a win for {ranking[0]}"
     :square => {
       expect said.starts_with(match plan.deals[seat] {
+        some(backed) if plan.is_called_in[seat] => "Vote called in: backs {backed.letter}"
+        some(backed) if owes_vote => "Owes a vote; backs {backed.letter} for {price} favor"
+        none if owes_vote => "Owes a vote (c); asks {price} favor"
         some(backed) => "Deal: backs {backed.letter} for {price} favor"
         none => if seat == 6 { "Not for sale" } else { "Asks {price} favor" }
       })
@@ -237,7 +242,7 @@ test "all that the desk says is true, and it's in no doubt unless someone is hid
     lines = screen.lines()
     expect not screen.contains("…")
 
-    favors = sitting.puzzle.meeting.ledger.favors - model.cost(sitting.plan.deals)
+    favors = sitting.puzzle.meeting.ledger.favors - model.cost(model.paid_for(sitting.plan))
     expect lines[0].contains("Favors {"●".repeat(favors)}{"○".repeat(4 - favors)} ")
     check_agenda_panel(lines[1..], sitting)
     check_request_row(lines[11], sitting)
@@ -255,8 +260,8 @@ test "no frame of a dealt meeting depends on a ranking that's still hidden" (see
   var other = reshuffled(edit rng, desk, secret)
   size = if rng.chance(0.5) { (80, 24) } else { (120, 40) }
   for _ in 0..30 {
-    chosen = rng.choice(["j", "j", "k", "h", "l", "d", "p", "s", "r", "\t", "{secret + 1}p"])
-      else panic("there are keys")
+    moves: List<Text> = ["j", "j", "k", "h", "l", "d", "p", "c", "s", "r", "\t"]
+    chosen = rng.choice(moves + ["{secret + 1}p", "{secret + 1}c"]) else panic("there are keys")
     if chosen == "s" and desk.seat == secret and desk.sitting.soundings_left > 0 { continue }
     expect frame_after(edit desk, chosen, size).runs()
       == frame_after(edit other, chosen, size).runs()

@@ -73,10 +73,12 @@ pub fn meddle(edit rng: Rng, edit sitting: Sitting) {
       else => sitting.bargain(rng.below(seats), rng.below(size)) catch _ {}
     }
   }
+
+  call_in_votes(edit rng, edit sitting)
 }
 
 // Tries to call in some of the votes that are owed, each for a motion that's chosen at random.
-pub fn call_in_votes(edit rng: Rng, edit sitting: Sitting) {
+fn call_in_votes(edit rng: Rng, edit sitting: Sitting) {
   for seat in 0..seats {
     if not sitting.puzzle.meeting.ledger.owes_vote[seat] or rng.chance(0.5) { continue }
     sitting.sound_out(seat) catch _ {}
@@ -87,6 +89,10 @@ pub fn call_in_votes(edit rng: Rng, edit sitting: Sitting) {
 // A meeting of any round, as the dealer makes it, and often with debts, grudges or a request.
 pub fn random_sitting(edit rng: Rng) -> Sitting {
   var ledger = Ledger.new()
+  for _ in 0..rng.below(4) {
+    _ = ledger.settle(no_deals, [false; seats], obliged: rng.below(6))
+  }
+
   for _ in 0..2 {
     bought = deals([(rng.below(seats), "★")])
     if rng.chance(0.7) and ledger.can_afford(bought) { _ = ledger.settle(bought, [false; seats]) }

@@ -1,4 +1,4 @@
-import ./fixtures { arrange, call_in_votes, circle_puzzle, deals, meddle, motions }
+import ./fixtures { arrange, circle_puzzle, deals, meddle, motions }
 import ./meeting { Meeting }
 import ./model
 
@@ -67,7 +67,6 @@ test "the favors, debts, grudges and points of a term agree with a plain model" 
   while term.open_meeting() is some(opened) {
     var sitting = copy opened
     meddle(edit rng, edit sitting)
-    call_in_votes(edit rng, edit sitting)
     points += books.enter(sitting)
     _ = term.bang_gavel(sitting)
     expect term.ledger().standings == books.standings and term.ledger().favors == books.favors

@@ -422,7 +422,7 @@ test "the minutes that are read after the term are those of the meeting that was
 
 test "no keys make it panic or cut a line short" (seed: u32, choices: List<u8>) {
   var player = Player { app: App.new(seed) }
-  keys = "jjkhlld1234567sspppr?g      "
+  keys = "jjkhlld1234567sspppccr?g      "
   for choice in choices.first_items(60) { _ = player.press("{Char(keys[choice % keys.size])}") }
 }
 
@@ -477,7 +477,7 @@ test "too small a terminal shows just the notice, and the game waits as it was" 
 }
 
 fn random_keys(edit rng: random.Rng) -> Text {
-  keys = "jlhd1sprg?  \r"
+  keys = "jlhd1spcrg?  \r"
   List.filled_by(rng.below(6), _ => "{Char(keys[rng.below(keys.size)])}").join("")
 }
 
@@ -546,4 +546,112 @@ test "a member whose request was granted doesn't ask again while they owe the vo
   expect player.app.term.points() == 19
   _ = player.press(" ")
   expect player.dialog().contains("Dr. Okafor asks that no motion win more than one roll call.")
+}
+
+// Selects the motion with this letter, and then presses the keys.
+fn Player.press_on(edit self, letter: Str, keys: Str) -> Text {
+  @select(@desk().sitting.plan.agenda.find(motions(letter)[0]))
+  @press(keys)
+}
+
+// The keys are refused for this reason, and change nothing.
+fn Player.expect_refusal(edit self, letter: Str, keys: Str, reason: Str) {
+  before = @desk().sitting
+  expect @press_on(letter, keys).contains(reason) and @desk().sitting == before
+}
+
+// At the desk of term 6's second meeting, with Mr. Pruitt's request granted at the first.
+fn owed_by_pruitt() -> Player {
+  var player = seated(6)
+  _ = player.call("XACB★")
+  _ = player.press("  ")
+  player
+}
+
+test "a vote that's owed can be called in once, and takes no favors" {
+  var player = owed_by_pruitt()
+  desk = player.press("")
+  expect desk.contains("won't say more Owes a vote (c); asks 1 favor") and desk.count("Owes") == 1
+  expect desk.contains("Mrs. Bloom asks that a decoy win a roll call")
+  player.expect_refusal("A", "1c", "Mr. Pruitt won't talk terms until you've sounded them out")
+  _ = player.press("s")
+  player.expect_refusal("★", "1c", "Mr. Pruitt ranks ★ last, and won't back it at any price.")
+  called = player.press_on("A", "1c")
+  expect called.contains("Vote called in: backs A") and called.contains("Favors ●●●●")
+
+  player.arrange(motions("DBCA★"))
+  roll = player.press("g     ")
+  expect roll.contains("Roll call 3 of 4") and roll.contains("A wins 4–3, and goes on to face ★.")
+  expect roll.contains("For A: called in; prefers C │ │ Mrs. Bloom")
+  outcome = player.press("   ")
+  expect outcome.contains("Carried!") and outcome.contains("You owe nothing.")
+  expect player.app.term.records[1].points() == 15
+
+  next = player.press("  ")
+  expect next.contains("Favors ●●●●") and not next.contains("Owe")
+  player.expect_refusal("A", "1c", "Mr. Pruitt doesn't owe you a vote.")
+}
+
+test "a vote that's called off is still owed, and lasts to the end of the term" {
+  var player = owed_by_pruitt()
+  _ = player.press("1s")
+  for (letter, keys) in [("X", "d"), ("A", "r"), ("A", "c")] {
+    if letter == "X" { _ = player.press("d") }
+    expect player.press_on(letter, "c").contains("Vote called in: backs {letter}")
+    expect player.press(keys).contains("Owes a vote (c); asks 1 favor")
+    expect player.desk().sitting.plan.deals == no_deals
+  }
+
+  bought = player.press_on("A", "cp")
+  expect bought.contains("Owes a vote; backs A for 1 favor") and bought.contains("Favors ●●●○")
+  called = player.press("c")
+  expect called.contains("Vote called in: backs A") and called.contains("Favors ●●●●")
+  expect player.press("c")
+    .contains("You call off your deal with Mr. Pruitt, who still owes you a vote.")
+
+  _ = player.sit_through_votes()
+  _ = player.press(" ")
+  player.pass_meetings(3)
+  expect not player.dialog().contains("asks that") and not player.press(" ").contains("asks that")
+  desk = player.press_on("D", "1sc")
+  expect desk.contains("Meeting 6 of 6") and desk.contains("Mr. Pruitt will back D today")
+  for screen in [desk, player.sit_through_votes(), player.press(" ")] {
+    check_who_owes(screen, is_last: true, new_promises: 0)
+  }
+}
+
+// At the desk of term 6's second meeting, with a debt to Mr. Pruitt and one from him.
+fn indebted_both_ways() -> Player {
+  var player = seated(6)
+  _ = player.press_on("★", "1sp")
+  _ = player.call("XACB★")
+  _ = player.press("  ")
+  player
+}
+
+test "a vote can't be called in until the member has had the support that they're owed" {
+  var player = indebted_both_ways()
+  expect player.app.term.points() == 18
+  expect player.press("").contains("Owes a vote; owed D win")
+  player.expect_refusal(
+    "A",
+    "1c",
+    "Mr. Pruitt won't deal again until you've kept your last promise.",
+  )
+  expect player.sit_through_votes().contains("Mr. Pruitt saw D win a roll call")
+  _ = player.press("  ")
+  expect player.press_on("B", "1c").contains("Vote called in: backs B")
+}
+
+test "a grudge cancels a vote for good" {
+  var player = indebted_both_ways()
+  outcome = player.call("DC★AB")
+  expect outcome.contains("Mr. Pruitt was promised a win for D, and now holds a grudge.")
+  expect outcome.contains("Mr. Pruitt no longer owes you a vote.")
+  expect not player.press("  ").contains("Owes")
+  amends = player.sit_through_votes()
+  expect amends.contains("Mr. Pruitt saw A win a roll call, and forgives you.")
+  expect not amends.contains("no longer owes")
+  _ = player.press("  1s")
+  player.expect_refusal("A", "c", "Mr. Pruitt doesn't owe you a vote.")
 }
