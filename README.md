@@ -22,6 +22,7 @@ deal. As you work, the clerk shows what each motion would beat and how each roll
 | 1-7 or Tab | Select a member. |
 | s | Sound them out. Some declare only their favorite, and you have time for two a meeting. |
 | p | Promise your support, so that they back the selected item today. Press it again to call that off. |
+| c | Call in a vote that they owe you, for the selected item. Press it again to call that off. |
 | r | Go back to the agenda as dealt, with no deals. |
 | g | Bang the gavel. Then Space goes on, and ← looks back over the reasons for each vote. |
 | ? and q | Help, and quit. |
@@ -33,6 +34,26 @@ promise at the last meeting is left to your successor, and its favors don't come
 
 Carrying a proposal scores 10, and 1 more for each favor and sounding that's left when you bang the
 gavel. A broken promise costs 4. After a defeat, you're shown a plan that would have won.
+
+### Requests
+At any meeting but the last, one member may ask something of you. The request is written under the
+agenda, where the clerk says whether it will be granted.
+
+| Member | Request |
+|-|-|
+| Mr. Pruitt | His favorite wins the first roll call. |
+| Mrs. Bloom | A decoy wins a roll call. |
+| Dr. Okafor | No motion wins more than one roll call. |
+| Major Haddock | His favorite wins two or more. |
+| Ms. Vance | ★ wins two or more. |
+| Lady Thistle | Her favorite wins one with at least five votes. |
+
+The roll calls decide it, whether or not ★ carries. Granting it scores 3, and the member owes you a
+vote. Missing it costs nothing, and you're shown a plan that would have won and granted it.
+
+At a later meeting, `c` calls that vote in. It's the member's one deal, under the usual rules, but it
+takes no favors and leaves no debt. The gavel uses it up. Until then it lasts the term, unless the
+member comes to hold a grudge. An unused vote scores nothing.
 
 ## What's proved
 The proofs are about the game's state, and about calls that return. They stop short of the screen:

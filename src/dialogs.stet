@@ -9,6 +9,11 @@ const rules = """
   Hardly anyone likes your proposal, ★. But you set the agenda, and this committee's majorities run in circles. The first two items go to a vote, the winner faces the next, and the last one standing is adopted.
   """
 
+const closing_words = """
+  A member may make a request. Grant it in the roll calls for 3 points, and they owe you a vote at a later meeting. Missing it costs nothing.
+  Every meeting can be won without guessing, and without breaking your word.
+  """
+
 const keys: List<(Str, Str)> = [
   ("↑ ↓", "Select an item (or k, j). Rankings show its first rival as (B)."),
   ("← →", "Call it earlier or later (or h, l)."),
@@ -19,9 +24,9 @@ const keys: List<(Str, Str)> = [
     "p",
     "Promise support. They back the selected item all day. Next meeting, see that their favorite wins a roll call and your favors come back. If you don't, they bear a grudge.",
   ),
+  ("c", "Call in a vote that they owe you: one deal, with no favors or debt."),
   ("r", "Go back to the agenda as it was dealt, with no deals."),
   ("g", "Bang the gavel. Until then, only soundings are final."),
-  ("q", "Quit."),
 ]
 
 fn is_closed() -> Bool { look.is_go_on_pressed() or ui.is_pressed(:escape) }
@@ -39,8 +44,12 @@ pub fn help() -> Bool {
       }
     )
 
-    ui.text("Every meeting can be won without guessing, and without breaking your word.")
-    look.key_bar([("Space", "take the chair")])
+    // With one more row, the box would cover the meeting's title on the smallest screen.
+    ui.column(() => {
+      ui.text(closing_words)
+      look.key_bar([("Space", "take the chair"), ("q", "quit")])
+    })
+
     closed = is_closed() or ui.is_pressed(:char('?'))
   })
 

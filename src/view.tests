@@ -171,6 +171,14 @@ test "the help fits the screen, and keys don't reach the desk behind it" {
   expect not player.press("?").contains("Hardly anyone") and player.app.screen is :desk(_)
 }
 
+test "the help explains requests and c, and needs no scrolling" {
+  var player = seated(1)
+  screen = unboxed(player.press("?"))
+  expect screen.contains("c Call in a vote that they owe you")
+  expect screen.contains("Grant it in the roll calls for 3 points, and they owe you a vote")
+  expect screen.contains("without breaking your word. Space take the chair q quit ╰")
+}
+
 test "quitting in the middle of a term asks first" {
   var player = Player { app: App.new(1) }
   expect player.press(" q").contains("Resign the chair?")
