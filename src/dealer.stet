@@ -139,6 +139,7 @@ pub spec fn is_fair(puzzle: Puzzle) -> Bool {
 }
 
 pub fn deal(edit rng: Rng, round: Round, ledger: Ledger) -> Puzzle {
+  claim result.request is none
   claim result.meeting.ledger == ledger
   claim result.meeting.is_last == (round is :last)
   claim is_fair(result)
@@ -169,12 +170,52 @@ pub fn deal(edit rng: Rng, round: Round, ledger: Ledger) -> Puzzle {
   }
 }
 
+// Whatever the hidden members think, the plan wins, keeps every promise and grants the request.
+spec fn is_sure_grant(
+  meeting: Meeting,
+  is_hidden: [Bool; seats],
+  plan: Plan,
+  request: Request,
+) -> Bool {
+  is_sure_win(meeting, is_hidden, plan) and every rankings: Rankings {
+    if could_be(rankings, meeting.rankings, is_hidden) {
+      request.is_granted_by(voting.hold_votes(rankings, plan.deals, plan.agenda))
+    }
+  }
+}
+
+spec fn can_grant_unsounded(meeting: Meeting, seat: Seat, request: Request) -> Bool {
+  any plan: Plan { is_sure_grant(meeting, only(seat), plan, request) }
+}
+
+// If the two soundings leave a member hidden, it doesn't matter which.
+spec fn is_granted_without_guess(meeting: Meeting, request: Request) -> Bool {
+  meeting.is_private.count_of(true) <= 2 or every seat in 0..seats {
+    not meeting.is_private[seat] or can_grant_unsounded(meeting, seat, request)
+  }
+}
+
+// What the dealer guarantees of a request, besides the claims of every Puzzle.
+pub spec fn has_fair_request(puzzle: Puzzle) -> Bool {
+  meeting = puzzle.meeting
+  if puzzle.request is some(request) {
+    seat = request.wish.seat
+    not meeting.is_last
+      and meeting.ledger.standings[seat] == :square
+      and not meeting.ledger.owes_vote[seat]
+      and request.favorite == meeting.rankings[seat][0]
+      and is_granted_without_guess(meeting, request)
+  }
+}
+
 // Adds the request of the first member who may ask, if there's one, and a solution that grants it.
 // `count` is how far to count round the members who trade, to find who has the first turn.
 pub fn with_request(take puzzle: Puzzle, count: Size) -> Puzzle {
   require count >= 1
 
   claim result.meeting == puzzle.meeting
+  claim if is_fair(puzzle) { is_fair(result) }
+  claim if puzzle.request is none { has_fair_request(result) }
 
   meeting = puzzle.meeting
   if meeting.is_last { return puzzle }
@@ -191,6 +232,10 @@ pub fn with_request(take puzzle: Puzzle, count: Size) -> Puzzle {
 
 // A plan that wins and grants the request, or none if the request isn't fair.
 fn fair_solution(meeting: Meeting, request: Request) -> Plan? {
+  claim if result is some(plan) {
+    is_sure_win(meeting, nobody, plan) and is_granted_without_guess(meeting, request)
+  }
+
   if meeting.grants(Plan { agenda: meeting.dealt }, request) { return none }
   solution = try granting_plan(meeting, nobody, request)
 
@@ -208,6 +253,8 @@ fn fair_solution(meeting: Meeting, request: Request) -> Plan? {
 
 // A sure win that keeps every promise, and is sure to grant the request.
 fn granting_plan(meeting: Meeting, is_hidden: [Bool; seats], request: Request) -> Plan? {
+  claim if result is some(plan) { is_sure_grant(meeting, is_hidden, plan, request) }
+
   stances = meeting.stances(is_hidden)
   plan = try solver.solve(meeting, stances, :two_deals, meeting.promised(), request)
   is_vouched_for = clerk_vouches_for(meeting, is_hidden, plan)

@@ -2,7 +2,7 @@
 // ranking that the chair hasn't learned.
 import ./members { majority, seats }
 import ./requests { Request }
-import ./voting { Agenda, Deals, Motion, Ranking, Rankings }
+import ./voting { Agenda, Deals, Motion, Ranking, Rankings, RollCall }
 
 // What the chair knows of one member.
 pub type Stance = known(Ranking) | favors(Motion)
@@ -179,10 +179,85 @@ pub fn any_win(stances: Stances, deals: Deals, agenda: Agenda, motion: Motion) -
   outlook(standing(stances, deals, agenda)[max(position, 1)], motion)
 }
 
+// One way that a roll call could go: its winner, and whether it adds to a request's tally.
+data Step { winner: Motion, counts: Bool }
+
+spec fn step_of(call: RollCall, request: Request, is_first: Bool) -> Step {
+  votes = call.votes_for(call.winner)
+  Step { winner: call.winner, counts: request.counts(is_first, call.holder, call.winner, votes) }
+}
+
+// How a roll call goes if `challenger` gets this many votes.
+fn step_with(
+  ayes: Size,
+  request: Request,
+  holder: Motion,
+  challenger: Motion,
+  is_first: Bool,
+) -> Step {
+  winner = if ayes >= majority { challenger } else { holder }
+  Step { winner, counts: request.counts(is_first, holder, winner, max(ayes, seats - ayes)) }
+}
+
+// Tries every split of the votes that aren't known.
+fn possible_steps(
+  stances: Stances,
+  deals: Deals,
+  request: Request,
+  holder: Motion,
+  challenger: Motion,
+  is_first: Bool,
+) -> List<Step> {
+  claim every rankings: Rankings {
+    if are_true_of(stances, rankings) and holder != challenger {
+      result.has(step_of(voting.call_roll(rankings, deals, holder, challenger), request, is_first))
+    }
+  }
+
+  known = count(stances, deals, holder, challenger)
+  var steps = List<Step>()
+  for ayes in known.challenger..seats - known.holder + 1 {
+    invariant every fewer in known.challenger..ayes {
+      steps.has(step_with(fewer, request, holder, challenger, is_first))
+    }
+
+    steps.push(step_with(ayes, request, holder, challenger, is_first))
+  }
+
+  // The real roll call is one of those splits.
+  prove every rankings: Rankings {
+    if are_true_of(stances, rankings) and holder != challenger {
+      spec call = voting.call_roll(rankings, deals, holder, challenger)
+      spec ayes = call.votes_for(challenger)
+      call.votes_for(holder) == seats - ayes
+        and step_of(call, request, is_first)
+          == step_with(ayes, request, holder, challenger, is_first)
+    }
+  }
+
+  steps
+}
+
 // One way that the roll calls so far could have gone: what's standing, and a request's tally.
 data Course { holder: Motion, tally: Int }
 
-// The ways that they could have gone once `challenger` has been called too.
+// One of `next` is what this step makes of the course.
+spec fn has_sequel(next: [Course], course: Course, step: Step) -> Bool {
+  any after in next {
+    after.holder == step.winner and after.tally == course.tally + Int(step.counts)
+  }
+}
+
+fn add_sequels(edit found: List<Course>, course: Course, steps: [Step]) {
+  claim every earlier in old found { found.has(earlier) }
+  claim every step in steps { has_sequel(found, course, step) }
+
+  for step in steps {
+    found.push_unique(Course { holder: step.winner, tally: course.tally + Int(step.counts) })
+  }
+}
+
+// The ways that these courses could go on when `challenger` is called.
 fn next_courses(
   stances: Stances,
   deals: Deals,
@@ -191,24 +266,84 @@ fn next_courses(
   challenger: Motion,
   is_first: Bool,
 ) -> List<Course> {
-  var found = List<Course>()
-  for course in courses {
-    known = count(stances, deals, course.holder, challenger)
-    for ayes in known.challenger..seats - known.holder + 1 {
-      winner = if ayes >= majority { challenger } else { course.holder }
-      counts = request.counts(is_first, course.holder, winner, max(ayes, seats - ayes))
-      found.push_unique(Course { holder: winner, tally: course.tally + Int(counts) })
+  claim every rankings: Rankings {
+    if are_true_of(stances, rankings) {
+      every course in courses {
+        spec call = voting.call_roll(rankings, deals, course.holder, challenger)
+        course.holder == challenger or has_sequel(result, course, step_of(call, request, is_first))
+      }
     }
+  }
+
+  var found = List<Course>()
+  for done, course in courses {
+    invariant every rankings: Rankings {
+      if are_true_of(stances, rankings) {
+        every earlier in courses[..done] {
+          spec call = voting.call_roll(rankings, deals, earlier.holder, challenger)
+          earlier.holder == challenger
+            or has_sequel(found, earlier, step_of(call, request, is_first))
+        }
+      }
+    }
+
+    steps = possible_steps(stances, deals, request, course.holder, challenger, is_first)
+    add_sequels(edit found, course, steps)
   }
 
   found
 }
 
+// One of the courses is that of the first `calls` roll calls under these rankings.
+spec fn has_real_course(
+  courses: [Course],
+  rankings: Rankings,
+  deals: Deals,
+  agenda: Agenda,
+  request: Request,
+  calls: Int,
+) -> Bool {
+  any course in courses {
+    course.holder == voting.survivor(rankings, deals, agenda, calls)
+      and course.tally == request.tally(rankings, deals, agenda, calls)
+  }
+}
+
 // Whether a request will be granted.
 pub fn granting(stances: Stances, deals: Deals, agenda: Agenda, request: Request) -> Outlook {
+  claim every rankings: Rankings {
+    if are_true_of(stances, rankings) and voting.has_no_repeats(agenda) {
+      spec is_granted = request.is_granted_by(voting.hold_votes(rankings, deals, agenda))
+      (result != :sure or is_granted) and (result != :hopeless or not is_granted)
+    }
+  }
+
   var courses: List<Course> = [Course { holder: agenda[0], tally: 0 }]
   for next in 1..agenda.size {
+    invariant every rankings: Rankings {
+      if are_true_of(stances, rankings) and voting.has_no_repeats(agenda) {
+        has_real_course(courses, rankings, deals, agenda, request, next - 1)
+      }
+    }
+
+    prove every rankings: Rankings {
+      if voting.has_no_repeats(agenda) {
+        voting.survivor(rankings, deals, agenda, next - 1) != agenda[next]
+      }
+    } by {
+      voting.survivor_was_called(rankings, deals, agenda, next - 1)
+    }
+
     courses = next_courses(stances, deals, request, courses, agenda[next], is_first: next == 1)
+  }
+
+  prove every rankings: Rankings {
+    if voting.has_no_repeats(agenda) {
+      request.is_granted_by(voting.hold_votes(rankings, deals, agenda))
+        == request.is_met_by(request.tally(rankings, deals, agenda, agenda.size - 1))
+    }
+  } by {
+    requests.tally_decides(request, rankings, deals, agenda)
   }
 
   if not courses.any(course => request.is_met_by(course.tally)) { return :hopeless }

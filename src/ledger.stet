@@ -44,6 +44,8 @@ spec fn held(seat: Seat, standing: Standing) -> Int {
 }
 
 pub fn Ledger.new() -> Ledger {
+  claim not result.owes_vote.has(true)
+
   Ledger { standings: [:square; seats], favors: starting_favors, owes_vote: [false; seats] }
 }
 

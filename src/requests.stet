@@ -1,6 +1,6 @@
 // What members ask of the chair, and whether a meeting's roll calls granted it.
 import ./members { Member, Seat }
-import ./voting { Minutes, Motion }
+import ./voting { Agenda, Deals, Minutes, Motion, Rankings, RollCall }
 
 // Each member who trades has their own. These are in the order that they sit.
 pub table Wish     | seat: Seat {
@@ -52,6 +52,93 @@ pub fn Request.is_met_by(self, tally: Int) -> Bool {
     :no_second_win => tally == 0
     :first_win | :decoy_win | :landslide => tally >= 1
     :two_wins | :two_for_proposal => tally >= 2
+  }
+}
+
+// The tally once the first `calls` roll calls have been held.
+pub spec fn Request.tally(
+  self,
+  rankings: Rankings,
+  deals: Deals,
+  agenda: Agenda,
+  calls: Int,
+) -> Int {
+  claim 0 <= result <= max(calls, 0)
+
+  if calls <= 0 or calls >= agenda.size { return 0 }
+  holder = voting.survivor(rankings, deals, agenda, calls - 1)
+  call = voting.call_roll(rankings, deals, holder, agenda[calls])
+  counts = @counts(calls == 1, holder, call.winner, call.votes_for(call.winner))
+  @tally(rankings, deals, agenda, calls - 1) + Int(counts)
+}
+
+// Going by the tally is the same as going by the words of the request.
+pub proof fn tally_decides(request: Request, rankings: Rankings, deals: Deals, agenda: Agenda) {
+  require voting.has_no_repeats(agenda)
+
+  claim request.is_granted_by(voting.hold_votes(rankings, deals, agenda))
+    == request.is_met_by(request.tally(rankings, deals, agenda, agenda.size - 1))
+
+  minutes = voting.hold_votes(rankings, deals, agenda)
+  tally_so_far(request, rankings, deals, agenda, minutes.roll_calls, agenda.size - 1)
+  prove minutes.roll_calls[..agenda.size - 1] == minutes.roll_calls
+}
+
+spec fn wins_in(calls: [RollCall], motion: Motion) -> Int {
+  calls.count(call => call.winner == motion)
+}
+
+// What the tally says of the first `held` roll calls.
+proof fn tally_so_far(
+  request: Request,
+  rankings: Rankings,
+  deals: Deals,
+  agenda: Agenda,
+  calls: [RollCall],
+  held: Int,
+) {
+  require voting.has_no_repeats(agenda), 0 <= held < agenda.size
+  require calls.size == agenda.size - 1
+  require every i, call in calls {
+    call == voting.call_roll(
+      rankings,
+      deals,
+      voting.survivor(rankings, deals, agenda, i),
+      agenda[i + 1],
+    )
+  }
+
+  spec tally = request.tally(rankings, deals, agenda, held)
+  spec done = calls[..held]
+  spec favorite = request.favorite
+  claim if request.wish == :first_win { (tally >= 1) == (held > 0 and calls[0].winner == favorite) }
+  claim if request.wish == :decoy_win {
+    (tally >= 1) == any call in done { call.winner.is_decoy }
+  }
+
+  claim if request.wish == :two_wins { tally == wins_in(done, favorite) }
+  claim if request.wish == :two_for_proposal { tally == wins_in(done, :proposal) }
+  claim if request.wish == :landslide {
+    (tally >= 1) == any call in done { call.winner == favorite and call.votes_for(favorite) >= 5 }
+  }
+
+  claim if request.wish == :no_second_win {
+    (tally == 0) == every motion: Motion { wins_in(done, motion) <= 1 }
+  }
+
+  // So a challenger that wins does so for the first time, and a holder for the second at least.
+  claim every i in (held + 1)..agenda.size { wins_in(done, agenda[i]) == 0 }
+  claim held == 0 or wins_in(done, voting.survivor(rankings, deals, agenda, held)) >= 1
+
+  if held > 0 {
+    tally_so_far(request, rankings, deals, agenda, calls, held - 1)
+    voting.survivor_was_called(rankings, deals, agenda, held)
+    prove done == calls[..held - 1] + [calls[held - 1]]
+    prove calls[held - 1].winner == voting.survivor(rankings, deals, agenda, held)
+    prove every motion: Motion {
+      wins_in(done, motion)
+        == wins_in(calls[..held - 1], motion) + Int(calls[held - 1].winner == motion)
+    }
   }
 }
 

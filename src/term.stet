@@ -95,6 +95,7 @@ pub fn Term.open_meeting(self) -> Sitting? {
   claim if result is some(opened) { opened.puzzle.meeting.ledger == @ledger() }
   claim if result is some(opened) { opened.puzzle.meeting.is_last == (@records.size == 5) }
   claim if result is some(opened) { dealer.is_fair(opened.puzzle) and opened.is_untouched() }
+  claim if result is some(opened) { dealer.has_fair_request(opened.puzzle) }
 
   round = try Round.all.get(@records.size)
   var rng = random.stream(@seed, @records.size)
@@ -131,6 +132,23 @@ pub fn Term.bang_gavel(edit self, sitting: Sitting) -> Record {
         and every call in result.minutes.roll_calls {
           call.winner != sitting.puzzle.meeting.rankings[seat][0]
         })
+  }
+
+  // A vote is owed for a request that the roll calls granted, until it's used or a grudge cancels
+  // it.
+  claim every seat in 0..seats {
+    spec is_earned = sitting.puzzle.request is some(request)
+      and request.wish.seat == seat
+      and request.is_granted_by(result.minutes)
+    spec is_saved = (old self).ledger().owes_vote[seat] and not sitting.plan.is_called_in[seat]
+    @ledger().owes_vote[seat] == ((is_earned or is_saved) and @ledger().standings[seat] != :grudge)
+  }
+
+  // A vote that's called in was owed, and no longer is, so it can't be used twice.
+  claim every seat in 0..seats {
+    if sitting.plan.is_called_in[seat] {
+      (old self).ledger().owes_vote[seat] and not @ledger().owes_vote[seat]
+    }
   }
 
   record = Record.of(sitting)

@@ -104,6 +104,14 @@ pub spec fn survivor(rankings: Rankings, deals: Deals, agenda: Agenda, calls: In
   call_roll(rankings, deals, survivor(rankings, deals, agenda, calls - 1), agenda[calls]).winner
 }
 
+pub proof fn survivor_was_called(rankings: Rankings, deals: Deals, agenda: Agenda, calls: Int) {
+  require 0 <= calls < agenda.size
+
+  claim agenda[..=calls].has(survivor(rankings, deals, agenda, calls))
+
+  if calls > 0 { survivor_was_called(rankings, deals, agenda, calls - 1) }
+}
+
 // Works through the agenda, the winner of each roll call facing the next item.
 pub fn hold_votes(rankings: Rankings, deals: Deals, agenda: Agenda) -> Minutes {
   claim result.roll_calls.size == agenda.size - 1
