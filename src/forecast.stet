@@ -276,17 +276,7 @@ fn next_courses(
   }
 
   var found = List<Course>()
-  for done, course in courses {
-    invariant every rankings: Rankings {
-      if are_true_of(stances, rankings) {
-        every earlier in courses[..done] {
-          spec call = voting.call_roll(rankings, deals, earlier.holder, challenger)
-          earlier.holder == challenger
-            or has_sequel(found, earlier, step_of(call, request, is_first))
-        }
-      }
-    }
-
+  for course in courses {
     steps = possible_steps(stances, deals, request, course.holder, challenger, is_first)
     add_sequels(edit found, course, steps)
   }

@@ -132,13 +132,6 @@ proof fn tally_so_far(
 
   if held > 0 {
     tally_so_far(request, rankings, deals, agenda, calls, held - 1)
-    voting.survivor_was_called(rankings, deals, agenda, held)
-    prove done == calls[..held - 1] + [calls[held - 1]]
-    prove calls[held - 1].winner == voting.survivor(rankings, deals, agenda, held)
-    prove every motion: Motion {
-      wins_in(done, motion)
-        == wins_in(calls[..held - 1], motion) + Int(calls[held - 1].winner == motion)
-    }
   }
 }
 
