@@ -74,19 +74,26 @@ what's drawn, and which move each key makes, are only tested.
   else, and changing the decoy calls off just the deals to back it.
 - A deal in force is for a motion on the agenda, with a member who isn't hidden and doesn't rank it
   last. Such a deal is accepted whenever the member is free to trade and you have the favors.
+- You can call in a vote just when it's owed and a deal's other rules allow it, whatever favors you
+  hold. A refusal changes nothing.
 - You can sound out two hidden members in a meeting, and no more.
 
 **The clerk**
 - When the clerk says that your proposal will carry or will fail, or that a debt will be met or
   won't, it's right, whatever the hidden rankings are. Each side gets at least the votes that it
   counts. With nobody hidden, it's never in doubt.
+- When it says that a request will be granted or won't be, it's right, whatever the hidden rankings
+  are. That it's unsure only when the hidden votes could decide the matter is only tested.
 - What the clerk is told doesn't depend on what a hidden member ranks below their favorite, and a
   hidden member never refuses a deal for ranking its motion last.
 
 **Favors**
-- You can't spend favors that you don't hold, and none is lost or made. Every deal leaves a debt.
-  A member holds a grudge just when they were waiting for their favorite to win a roll call and it
-  didn't.
+- You can't spend favors that you don't hold, and none is lost or made. Every promise leaves a debt,
+  and a vote that you call in takes no favors and leaves none. A member holds a grudge just when they
+  were waiting for their favorite to win a roll call and it didn't.
+- A member owes you a vote from when the roll calls grant their request until you use it or they come
+  to hold a grudge, and at no other time. You can't use it twice. That the six requests are judged as
+  they're worded above is only tested.
 - Each meeting opens with the favors, debts and grudges that the last one left, and its record is
   never changed afterward.
 - A meeting is marked as the last just when no other follows it. What the screens then say of a
@@ -96,15 +103,19 @@ what's drawn, and which move each key makes, are only tested.
 - Every member ranks every motion that could be called, once each, with an amendment first. One who
   holds a grudge ranks your proposal last.
 - Three members at most hide their rankings, and none who is owed support or holds a grudge.
+- Nobody makes a request at the last meeting, or while they have a grudge or a debt either way.
 
 ## What's checked as it runs
 The dealer draws meetings at random, and opens only one that passes these checks. It's proved that
 no meeting skips them, and that passing them means what's said here.
 - The agenda as dealt loses. So does moving your proposal to the end of it, whatever votes you buy
-  for the proposal.
+  for the proposal with favors.
 - Whichever two hidden members you sound out, some plan that you can afford is sure to win and to
   keep your promises.
 - The plan that's saved to show you after a defeat is allowed, wins and keeps your promises.
+- If there's a request, the agenda as dealt doesn't grant it, and the saved plan does. Whichever two
+  hidden members you sound out, some plan that's paid for in favors is sure to grant it, to win and to
+  keep your promises.
 
 The search for those plans isn't proved. If it ever gave a bad one, the dealer would panic.
 
@@ -115,6 +126,10 @@ The tests judge the game by a separate model of the votes, in src/model.tests.
 - In those same meetings, that majorities run in circles, that your proposal beats one amendment at
   most, that at least two members hide their rankings, and that no easier means would win than those
   that NOTES.md gives.
+- That a request's plan has two deals at most, and leaves no roll call in doubt.
+- That the asker is the first member in turn with a fair request. The model tries every plan, for the
+  first three meetings.
+- That a vote that you're owed changes nothing that's dealt.
 - That the dealer's plan can be entered from the keyboard.
 - That the same seed gives the same term, and that other seeds give other rankings.
 - The score and the members' prices, over random terms.
@@ -127,5 +142,5 @@ The tests judge the game by a separate model of the votes, in src/model.tests.
 - Every word of the briefing, in each of those 85 states, and of the end of the term, on random
   terms.
 - All that's on the screen. On random meetings, the forecast, the rankings, each vote and its reason,
-  and the advice after a defeat are read back and compared with the model, and no frame of the desk
-  may depend on a hidden ranking.
+  the request, the votes that you're owed and the advice are read back and compared with the model,
+  and no frame of the desk may depend on a hidden ranking.
