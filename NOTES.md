@@ -1,7 +1,10 @@
 # Notes
 
 ## Open questions
-None.
+- **What should the desk show when a hidden ranking decides what a plan is worth?** The ticket asks
+  for the score that the gavel will give. But "Worth 17 points" beside "might carry" would tell me
+  how hidden members vote without a sounding, which rules 5 and 12 forbid. So for just those plans
+  the desk gives the least and the most, as in "Worth 0 to 17 points". Is that the wording you want?
 
 ## Rules that must always hold
 1. **No vote comes from nowhere.** A member votes for the motion that they've agreed to back, and
@@ -27,6 +30,9 @@ None.
     and I can use it only once.
 12. **The clerk doesn't lie about a request.** What it calls certain of one is what happens, and it
     gives away no hidden ranking.
+13. **A plan is worth what I'm told.** When the desk tells me what a plan is worth, that's what I
+    score if I bang the gavel on it. When it gives a range, my score is within it.
+14. **"So far" is the sum of what the term's earlier meetings scored.**
 
 ## Other rules
 - My support means that the member's favorite wins a roll call at the next meeting.
@@ -56,6 +62,12 @@ None.
 - The briefing gives a request in the member's own voice, and plainly. The desk keeps it in view with
   the clerk's forecast, and shows who owes me a vote. The corridor and the minutes say how it went.
 - At a meeting with a request, the advice's plan grants it too.
+- The desk's two numbers follow the clerk's verdict, on its line, and keep up with every move. The
+  worth is written as in the minute book, and counts favors as the score does.
+- The worth is one number whenever it's the same however the hidden members vote, even if a roll call
+  is in doubt. Otherwise it's a range, and some hidden rankings would give each of its ends.
+- I'm told that the agenda as dealt, with no deals, loses and grants no request. So its worth counts
+  on that, even where the verdict is "might carry". Nothing else is deduced from how meetings are dealt.
 - Members who are owed support, or hold a grudge, don't hide their rankings.
 - With everything known, the first meeting can be won by reordering. The second and fourth take a
   decoy or a deal, the third and fifth a deal, and the last two deals. A meeting asks for fewer
