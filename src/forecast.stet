@@ -2,7 +2,7 @@
 // ranking that the chair hasn't learned.
 import ./members { majority, seats }
 import ./requests { Request }
-import ./voting { Agenda, Deals, Motion, Ranking, Rankings, RollCall }
+import ./voting { Agenda, Deals, Minutes, Motion, Ranking, Rankings, RollCall }
 
 // What the chair knows of one member.
 pub type Stance = known(Ranking) | favors(Motion)
@@ -182,28 +182,30 @@ pub fn any_win(stances: Stances, deals: Deals, agenda: Agenda, motion: Motion) -
 // One way that a roll call could go: its winner, and whether it adds to a request's tally.
 data Step { winner: Motion, counts: Bool }
 
-spec fn step_of(call: RollCall, request: Request, is_first: Bool) -> Step {
+spec fn step_of(call: RollCall, request: Request?, is_first: Bool) -> Step {
   votes = call.votes_for(call.winner)
-  Step { winner: call.winner, counts: request.counts(is_first, call.holder, call.winner, votes) }
+  counts = request is some(asked) and asked.counts(is_first, call.holder, call.winner, votes)
+  Step { winner: call.winner, counts }
 }
 
 // How a roll call goes if `challenger` gets this many votes.
 fn step_with(
   ayes: Size,
-  request: Request,
+  request: Request?,
   holder: Motion,
   challenger: Motion,
   is_first: Bool,
 ) -> Step {
   winner = if ayes >= majority { challenger } else { holder }
-  Step { winner, counts: request.counts(is_first, holder, winner, max(ayes, seats - ayes)) }
+  votes = max(ayes, seats - ayes)
+  Step { winner, counts: request is some(asked) and asked.counts(is_first, holder, winner, votes) }
 }
 
 // Tries every split of the votes that aren't known.
 fn possible_steps(
   stances: Stances,
   deals: Deals,
-  request: Request,
+  request: Request?,
   holder: Motion,
   challenger: Motion,
   is_first: Bool,
@@ -238,13 +240,31 @@ fn possible_steps(
   steps
 }
 
-// One way that the roll calls so far could have gone: what's standing, and a request's tally.
-data Course { holder: Motion, tally: Int }
+// For each seat, the motion that has to win a roll call for the chair to keep a promise.
+pub type Promises = [Motion?; seats]
+
+const no_promises: Promises = [none; seats]
+
+// The promises that are still to be kept once this motion has won a roll call.
+fn unkept_after(promises: Promises, winner: Motion) -> Promises {
+  var unkept = promises
+  for seat in 0..seats {
+    if promises[seat] == some(winner) { unkept[seat] = none }
+  }
+
+  unkept
+}
+
+// One way that the roll calls so far could have gone: what's standing, a request's tally, and the
+// promises that are still to be kept.
+data Course { holder: Motion, tally: Int, unkept: Promises }
 
 // One of `next` is what this step makes of the course.
 spec fn has_sequel(next: [Course], course: Course, step: Step) -> Bool {
   any after in next {
-    after.holder == step.winner and after.tally == course.tally + Int(step.counts)
+    after.holder == step.winner
+      and after.tally == course.tally + Int(step.counts)
+      and after.unkept == unkept_after(course.unkept, step.winner)
   }
 }
 
@@ -253,7 +273,9 @@ fn add_sequels(edit found: List<Course>, course: Course, steps: [Step]) {
   claim every step in steps { has_sequel(found, course, step) }
 
   for step in steps {
-    found.push_unique(Course { holder: step.winner, tally: course.tally + Int(step.counts) })
+    tally = course.tally + Int(step.counts)
+    unkept = unkept_after(course.unkept, step.winner)
+    found.push_unique(Course { holder: step.winner, tally, unkept })
   }
 }
 
@@ -261,7 +283,7 @@ fn add_sequels(edit found: List<Course>, course: Course, steps: [Step]) {
 fn next_courses(
   stances: Stances,
   deals: Deals,
-  request: Request,
+  request: Request?,
   courses: [Course],
   challenger: Motion,
   is_first: Bool,
@@ -284,35 +306,76 @@ fn next_courses(
   found
 }
 
+// The promises that are still to be kept once the first `calls` roll calls have been held.
+spec fn unkept_by(
+  rankings: Rankings,
+  deals: Deals,
+  agenda: Agenda,
+  promises: Promises,
+  calls: Int,
+) -> Promises {
+  if calls <= 0 { return promises }
+  unkept_after(
+    unkept_by(rankings, deals, agenda, promises, calls - 1),
+    voting.survivor(rankings, deals, agenda, calls),
+  )
+}
+
 // One of the courses is that of the first `calls` roll calls under these rankings.
 spec fn has_real_course(
   courses: [Course],
   rankings: Rankings,
   deals: Deals,
   agenda: Agenda,
-  request: Request,
+  request: Request?,
+  promises: Promises,
   calls: Int,
 ) -> Bool {
   any course in courses {
     course.holder == voting.survivor(rankings, deals, agenda, calls)
-      and course.tally == request.tally(rankings, deals, agenda, calls)
+      and (if request is some(asked) {
+        course.tally == asked.tally(rankings, deals, agenda, calls)
+      })
+      and course.unkept == unkept_by(rankings, deals, agenda, promises, calls)
   }
 }
 
-// Whether a request will be granted.
-pub fn granting(stances: Stances, deals: Deals, agenda: Agenda, request: Request) -> Outlook {
+// All that the roll calls decide of a meeting's score. `broken` counts promises.
+pub data Ending { is_carried: Bool, is_granted: Bool, broken: Int }
+
+pub spec fn is_ending_of(
+  ending: Ending,
+  minutes: Minutes,
+  request: Request?,
+  promises: Promises,
+) -> Bool {
+  ending.is_carried == (minutes.adopted == :proposal)
+    and ending.is_granted == (request is some(asked) and asked.is_granted_by(minutes))
+    and ending.broken
+      == promises.count(promise => promise is some(motion) and not minutes.has_win_for(motion))
+}
+
+// The ways that the meeting could end. Each follows one run of roll calls, since a vote that keeps
+// one promise may break another.
+pub fn possible_endings(
+  stances: Stances,
+  deals: Deals,
+  agenda: Agenda,
+  request: Request?,
+  promises: Promises,
+) -> List<Ending> {
   claim every rankings: Rankings {
     if are_true_of(stances, rankings) and voting.has_no_repeats(agenda) {
-      spec is_granted = request.is_granted_by(voting.hold_votes(rankings, deals, agenda))
-      (result != :sure or is_granted) and (result != :hopeless or not is_granted)
+      spec minutes = voting.hold_votes(rankings, deals, agenda)
+      any ending in result { is_ending_of(ending, minutes, request, promises) }
     }
   }
 
-  var courses: List<Course> = [Course { holder: agenda[0], tally: 0 }]
+  var courses: List<Course> = [Course { holder: agenda[0], tally: 0, unkept: promises }]
   for next in 1..agenda.size {
     invariant every rankings: Rankings {
       if are_true_of(stances, rankings) and voting.has_no_repeats(agenda) {
-        has_real_course(courses, rankings, deals, agenda, request, next - 1)
+        has_real_course(courses, rankings, deals, agenda, request, promises, next - 1)
       }
     }
 
@@ -328,14 +391,31 @@ pub fn granting(stances: Stances, deals: Deals, agenda: Agenda, request: Request
   }
 
   prove every rankings: Rankings {
-    if voting.has_no_repeats(agenda) {
-      request.is_granted_by(voting.hold_votes(rankings, deals, agenda))
-        == request.is_met_by(request.tally(rankings, deals, agenda, agenda.size - 1))
+    if voting.has_no_repeats(agenda) and request is some(asked) {
+      asked.is_granted_by(voting.hold_votes(rankings, deals, agenda))
+        == asked.is_met_by(asked.tally(rankings, deals, agenda, agenda.size - 1))
     }
   } by {
-    requests.tally_decides(request, rankings, deals, agenda)
+    if request is some(asked) { requests.tally_decides(asked, rankings, deals, agenda) }
   }
 
-  if not courses.any(course => request.is_met_by(course.tally)) { return :hopeless }
-  if courses.all(course => request.is_met_by(course.tally)) { :sure } else { :in_doubt }
+  courses.map(course => Ending {
+    is_carried: course.holder == :proposal,
+    is_granted: request is some(asked) and asked.is_met_by(course.tally),
+    broken: course.unkept.count(promise => promise is not none),
+  })
+}
+
+// Whether a request will be granted.
+pub fn granting(stances: Stances, deals: Deals, agenda: Agenda, request: Request) -> Outlook {
+  claim every rankings: Rankings {
+    if are_true_of(stances, rankings) and voting.has_no_repeats(agenda) {
+      spec is_granted = request.is_granted_by(voting.hold_votes(rankings, deals, agenda))
+      (result != :sure or is_granted) and (result != :hopeless or not is_granted)
+    }
+  }
+
+  possible = possible_endings(stances, deals, agenda, request, no_promises)
+  if not possible.any(ending => ending.is_granted) { return :hopeless }
+  if possible.all(ending => ending.is_granted) { :sure } else { :in_doubt }
 }

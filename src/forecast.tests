@@ -113,3 +113,27 @@ test "the clerk is unsure of a request just when the hidden votes could decide i
     }
   }
 }
+
+test "an ending follows one run of roll calls, and counts each member's promise" {
+  stances = stances_hiding(circle(), [0])
+
+  // Mr. Pruitt's vote decides between C and ★, and C has won no roll call before that.
+  promises: Promises = [none, :c, none, :c, none, none, none]
+  possible = possible_endings(stances, no_deals, motions("C★"), none, promises)
+  expect possible.sorted_by(ending => ending.broken) == [
+    Ending { is_carried: false, is_granted: false, broken: 0 },
+    Ending { is_carried: true, is_granted: false, broken: 2 },
+  ]
+}
+
+test "with nobody hidden there's one ending" {
+  request = Request { wish: :first_win, favorite: :a }
+  promises: Promises = [:a, none, none, :b, none, :c, none]
+  expect possible_endings(
+    stances_hiding(circle(), []),
+    no_deals,
+    motions("ABC★"),
+    request,
+    promises,
+  ) == [Ending { is_carried: true, is_granted: true, broken: 1 }]
+}
