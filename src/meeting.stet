@@ -1,5 +1,5 @@
 // One meeting as it was dealt, and the standing orders that say what the chair may do with it.
-import ./forecast { Stance, Stances }
+import ./forecast { Promises, Stance, Stances }
 import ./ledger { Ledger }
 import ./members { Seat, seats }
 import ./requests { Request }
@@ -173,6 +173,20 @@ pub fn Meeting.supported(self, minutes: Minutes) -> [Bool; seats] {
   var is_supported = [false; seats]
   for seat in 0..seats { is_supported[seat] = minutes.has_win_for(@favorite(seat)) }
   is_supported
+}
+
+// The favorite of each member who's owed support.
+pub fn Meeting.promises(self) -> Promises {
+  claim every seat in 0..seats {
+    result[seat] == if @ledger.standings[seat] == :owed { some(@rankings[seat][0]) } else { none }
+  }
+
+  var promises: Promises = [none; seats]
+  for seat in 0..seats {
+    if @ledger.standings[seat] is :owed { promises[seat] = @favorite(seat) }
+  }
+
+  promises
 }
 
 // The motions that have to win a roll call for the chair to keep every promise.

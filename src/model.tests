@@ -246,7 +246,11 @@ pub data Books {
 
 // Enters a meeting as it stood at the gavel, and returns its points.
 pub fn Books.enter(edit self, sitting: Sitting) -> Int {
-  meeting = sitting.puzzle.meeting
+  @enter_as(sitting, sitting.puzzle.meeting)
+}
+
+// The same, as if the members had this meeting's rankings.
+fn Books.enter_as(edit self, sitting: Sitting, meeting: Meeting) -> Int {
   plan = sitting.plan
   won = winners(meeting, plan.agenda, plan.deals)
 
@@ -279,4 +283,53 @@ pub fn Books.enter(edit self, sitting: Sitting) -> Int {
   }
 
   points
+}
+
+// What the gavel would score now, if the members had this meeting's rankings.
+pub fn score(sitting: Sitting, meeting: Meeting) -> Int {
+  was = meeting.ledger
+  var books = Books { standings: was.standings, favors: was.favors, owes_vote: was.owes_vote }
+  books.enter_as(sitting, meeting)
+}
+
+// Meetings that look the same to the chair, with one for each way that the roll calls could split,
+// from that of the item at `next` onward.
+fn lookalikes(sitting: Sitting, meeting: Meeting, next: Size) -> List<Meeting> {
+  plan = sitting.plan
+  challenger = plan.agenda.get(next) else return [meeting]
+  holder = winners(meeting, plan.agenda[..next], plan.deals).last() else plan.agenda[0]
+  free = List.filled_by(seats, seat => Seat(seat)).filter(seat => {
+    sitting.is_hidden[seat] and not [holder, challenger].has(meeting.rankings[seat][0])
+  })
+
+  var found = List<Meeting>()
+  for ayes in 0..=free.size {
+    // The challenger has been in no roll call yet, so moving it changes no earlier vote.
+    var other = copy meeting
+    for index, seat in free {
+      var ranking = other.rankings[seat].filter(motion => motion != challenger)
+      place = ranking.find(holder) else panic("every motion is ranked")
+      ranking.insert(if index < ayes { place } else { place + 1 }, challenger)
+      other.rankings[seat] = ranking
+    }
+
+    found += lookalikes(sitting, other, next + 1)
+  }
+
+  found
+}
+
+// The least and the most that the gavel could score now, for all that the chair has been told.
+pub fn worth(sitting: Sitting) -> (Int, Int) {
+  plan = sitting.plan
+  var possible = lookalikes(sitting, sitting.puzzle.meeting, 1)
+  if plan == (Plan { agenda: sitting.puzzle.meeting.dealt }) {
+    possible.retain(meeting => winners(meeting, plan.agenda, no_deals).last() != some(:proposal))
+    if sitting.puzzle.request is some(request) {
+      possible.retain(meeting => not grants(meeting, request.wish.seat, plan))
+    }
+  }
+
+  scores = possible.map(meeting => score(sitting, meeting)).sorted()
+  (scores[0], scores[scores.size - 1])
 }

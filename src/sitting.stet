@@ -1,6 +1,6 @@
 // What the chair can do before the gavel falls. Nothing here is final, except a sounding.
 import ./dealer { Puzzle }
-import ./forecast { Stances }
+import ./forecast { Ending, Stances }
 import ./ledger
 import ./meeting { Meeting, Plan, soundings }
 import ./members { Seat, seats }
@@ -72,6 +72,20 @@ pub fn Sitting.favors_left(self) -> Int {
 
   books = @meeting().ledger
   books.favors - (books.cost(@plan.bought()) else panic("the deals are affordable"))
+}
+
+// The favors and soundings that the chair has had no need of.
+pub fn Sitting.spare(self) -> Int { @favors_left() + @soundings_left }
+
+// The ways that the meeting could end if the gavel fell now, for all that the chair knows.
+pub fn Sitting.possible_endings(self) -> List<Ending> {
+  promises = @meeting().promises()
+  endings =
+    forecast.possible_endings(@stances(), @plan.deals, @plan.agenda, @puzzle.request, promises)
+  if @plan.agenda != @meeting().dealt or @plan.deals != no_deals { return endings }
+
+  // It's no secret that doing nothing loses, and grants no request.
+  endings.filter(ending => not ending.is_carried and not ending.is_granted)
 }
 
 pub fn Sitting.swap(edit self, position: Size, other: Size) {

@@ -1,6 +1,7 @@
 // A term of office: six meetings, with the ledger carried from each to the next.
 import random
 import ./dealer { Puzzle, Round }
+import ./forecast { Ending }
 import ./ledger { Change, Ledger }
 import ./meeting { Plan }
 import ./members { Seat, seats }
@@ -47,7 +48,7 @@ pub fn Record.of(sitting: Sitting) -> Record {
     obliged,
     sitting.plan.is_called_in,
   )
-  spare = sitting.favors_left() + sitting.soundings_left
+  spare = sitting.spare()
   Record { puzzle: sitting.puzzle, plan: sitting.plan, minutes, changes, obliged, ledger, spare }
 }
 
@@ -64,10 +65,26 @@ pub fn Record.cancels_vote(self, seat: Seat) -> Bool {
 
 pub fn Record.count(self, change: Change) -> Int { @changes.count(each => each == change) }
 
+fn points_for(ending: Ending, spare: Int) -> Int {
+  won = if ending.is_carried { points_for_carrying + spare } else { 0 }
+  granted = if ending.is_granted { points_for_granting } else { 0 }
+  won + granted + points_for_breaking_a_promise * ending.broken
+}
+
 pub fn Record.points(self) -> Int {
-  won = if @is_carried() { points_for_carrying + @spare } else { 0 }
-  granted = if @is_granted() { points_for_granting } else { 0 }
-  won + granted + points_for_breaking_a_promise * @count(:promise_broken)
+  broken = @count(:promise_broken)
+  points_for(Ending { is_carried: @is_carried(), is_granted: @is_granted(), broken }, @spare)
+}
+
+// What a meeting will score if the gavel falls now. The two differ if hidden votes could decide it.
+pub data Worth { least: Int, most: Int }
+
+// The real score is in `Record.of`, but showing that would give away how hidden members vote.
+pub fn Worth.of(sitting: Sitting) -> Worth {
+  spare = sitting.spare()
+  scores = sitting.possible_endings().map(ending => points_for(ending, spare))
+  (some(least), some(most)) = (scores.min(), scores.max()) else panic("a meeting ends somehow")
+  Worth { least, most }
 }
 
 pub type Term { pub readonly seed: u32, pub readonly records: List<Record> }

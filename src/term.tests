@@ -1,6 +1,7 @@
-import ./fixtures { arrange, circle_puzzle, deals, meddle, motions }
+import ./fixtures { arrange, circle_meeting, circle_puzzle, deals, meddle, motions, random_sitting }
 import ./meeting { Meeting }
 import ./model
+import ./voting { no_deals }
 
 test "a whole term can be won without breaking a promise" {
   var term = Term.new(each(1, 2, 3, 4))
@@ -116,4 +117,43 @@ test first_meeting {
   4, "CAB★", []                    => "Ms. Vance missed, ★ adopted, 16"
   11, "ACYB★", []                  => "Lady Thistle granted, ★ adopted, 19"
   11, "ACB★", []                   => "Lady Thistle missed, ★ adopted, 16"
+}
+
+test "a plan's worth is a range until the hidden votes can't change it" {
+  var sitting = Sitting.new(circle_puzzle())
+  arrange(edit sitting, Plan { agenda: motions("ABC★") })
+  expect Worth.of(sitting) == Worth { least: 0, most: 16 }
+  sitting.sound_out(0)
+  sitting.bargain(4, 3)
+  expect Worth.of(sitting) == Worth { least: 0, most: 13 }
+  sitting.sound_out(1)
+  expect Worth.of(sitting) == Worth { least: 12, most: 12 } and Record.of(sitting).points() == 12
+}
+
+test "a plan's worth is one number if the hidden votes only choose which promise is broken" {
+  // Major Haddock and Ms. Vance are owed wins for B and C, which meet in the first roll call.
+  var meeting = circle_meeting()
+  meeting.rankings.swap(4, 5)
+  _ = meeting.ledger.settle(deals([(3, "★"), (4, "★")]), [false; seats])
+  puzzle = Puzzle.checked(meeting, Plan { agenda: motions("ABC★") }) else panic("it's fair")
+  var sitting = Sitting.new(puzzle)
+  arrange(edit sitting, Plan { agenda: motions("BC★A") })
+  for favorite in motions("BC") {
+    expect forecast.any_win(sitting.stances(), no_deals, sitting.plan.agenda, favorite) == :in_doubt
+  }
+
+  expect Worth.of(sitting) == Worth { least: -4, most: -4 }
+}
+
+test "a plan's worth is the least and the most that any hidden rankings would score" (seed: u32) {
+  set_time_limit(120s)
+  var rng = random.new(seed)
+  opened = random_sitting(edit rng)
+  for tried in 0..8 {
+    var sitting = copy opened
+    if tried > 0 { meddle(edit rng, edit sitting) }
+    worth = Worth.of(sitting)
+    expect (worth.least, worth.most) == model.worth(sitting)
+    expect worth.least <= Record.of(sitting).points() <= worth.most
+  }
 }
