@@ -35,6 +35,10 @@ promise at the last meeting is left to your successor, and its favors don't come
 Carrying a proposal scores 10, and 1 more for each favor and sounding that's left when you bang the
 gavel. A broken promise costs 4. After a defeat, you're shown a plan that would have won.
 
+After the clerk's verdict, "Worth 17 points, 19 so far" gives what this meeting will score if you bang
+the gavel now, and the total of the term's earlier meetings. While hidden members' votes could change
+the score, you're given the least and the most, as in "Worth 0 to 17 points".
+
 ### Requests
 At any meeting but the last, one member may ask something of you. The request is written under the
 agenda, where the clerk says whether it will be granted.

@@ -9,6 +9,7 @@ import ./look { Room, bad, cell, good, letter, marker, muted, run, wary }
 import ./meeting { soundings }
 import ./members { Seat, majority, seats }
 import ./requests { Request }
+import ./term { Worth }
 import ./voices
 import ./voting { Deals, Motion }
 
@@ -29,7 +30,13 @@ table verdict(outlook: Outlook) -> Str {
   :hopeless => "your proposal will fail"
 }
 
-pub fn show(edit desk: Desk, title: Str, room: Room) {
+fn worth_in_words(worth: Worth) -> Text {
+  if worth.least == worth.most { return worth.most.with_noun("point", "points") }
+  "{worth.least} to {worth.most} points"
+}
+
+// `so_far` is the points that the term's earlier meetings scored.
+pub fn show(edit desk: Desk, title: Str, so_far: Int, room: Room) {
   // No key changes a ranking, or swaps the meeting for another.
   claim desk.sitting.puzzle == old desk.sitting.puzzle
 
@@ -47,7 +54,7 @@ pub fn show(edit desk: Desk, title: Str, room: Room) {
 
   ui.row(height: :fill, () => {
     ui.column(width: :fill, () => {
-      agenda_panel(desk, room)
+      agenda_panel(desk, so_far, room)
       members_panel(desk, room)
     })
 
@@ -73,11 +80,12 @@ fn handle_keys(edit desk: Desk) {
   if look.pressed_number(seats) is some(seat) { desk.select_seat(seat) }
 }
 
-fn agenda_panel(desk: Desk, room: Room) {
+fn agenda_panel(desk: Desk, so_far: Int, room: Room) {
   plan = desk.sitting.plan
   stances = desk.sitting.stances()
   outlook = forecast.adoption(stances, plan.deals, plan.agenda)
-  title = "Agenda: {verdict(outlook)}"
+  worth = worth_in_words(Worth.of(desk.sitting))
+  title = "Agenda: {verdict(outlook)} · Worth {worth}, {so_far} so far"
   border = look.for_outlook(outlook)
   ui.panel(title, height: :weighted(11), padding: (1, 0), border_style: border, () => {
     ui.column(height: :fill, gap: room.gap, () => agenda_rows(desk, stances))

@@ -19,7 +19,7 @@ fn frame_after(edit desk: Desk, keys: Str, size: (Int, Int) = (80, 24)) -> Frame
   var session = ui.Session.new(size)
   session.send_keys(keys)
   session.render((edit provider) => with ui.View = edit provider {
-    show(edit desk, "Test", look.room(size.0, size.1))
+    show(edit desk, "Test", so_far: 0, room: look.room(size.0, size.1))
   })
 }
 
@@ -50,6 +50,12 @@ test "the clerk says so as soon as the proposal is sure to carry" {
   expect type_keys(edit desk, "lll1s").contains("your proposal might carry")
   expect type_keys(edit desk, "5p").contains("your proposal might carry")
   expect type_keys(edit desk, "2s").contains("your proposal will carry")
+}
+
+test "the worth is a range while hidden votes could change it" {
+  var desk = circle_desk()
+  expect type_keys(edit desk, "lll").contains("might carry · Worth 0 to 16 points, 0 so far")
+  expect type_keys(edit desk, "5p1s2s").contains("will carry · Worth 12 points, 0 so far")
 }
 
 test "a member is chosen by number or by Tab" {
@@ -175,6 +181,19 @@ fn check_agenda_panel(lines: [Str], sitting: Sitting) {
   }
 }
 
+fn check_worth(line: Str, sitting: Sitting) {
+  (least, most) = model.worth(sitting)
+  said = if least < most {
+    "{least} to {most} points"
+  } else if most == 1 {
+    "1 point"
+  } else {
+    "{most} points"
+  }
+
+  expect line.contains(" · Worth {said}, 0 so far ─")
+}
+
 fn check_member_row(line: Str, sitting: Sitting, seat: Seat) {
   meeting = sitting.puzzle.meeting
   plan = sitting.plan
@@ -245,6 +264,7 @@ test "all that the desk says is true, and it's in no doubt unless someone is hid
     favors = sitting.puzzle.meeting.ledger.favors - model.cost(model.paid_for(sitting.plan))
     expect lines[0].contains("Favors {"●".repeat(favors)}{"○".repeat(4 - favors)} ")
     check_agenda_panel(lines[1..], sitting)
+    check_worth(lines[1], sitting)
     check_request_row(lines[11], sitting)
     for seat in 0..seats { check_member_row(lines[13 + seat], sitting, seat) }
   }

@@ -61,7 +61,7 @@ fn show_screen(edit app: App, room: look.Room) {
   var screen = copy app.screen
   match edit screen {
     :desk(desk) => {
-      desk_view.show(edit desk, title, room)
+      desk_view.show(edit desk, title, app.term.points(), room)
       app.update_screen(screen)
       if ui.is_pressed(:char('g')) { app.bang_gavel() }
     }
