@@ -216,6 +216,8 @@ fn possible_steps(
     }
   }
 
+  claim if is_all_known(stances) { result.size <= 1 }
+
   known = count(stances, deals, holder, challenger)
   var steps = List<Step>()
   for ayes in known.challenger..seats - known.holder + 1 {
@@ -271,6 +273,7 @@ spec fn has_sequel(next: [Course], course: Course, step: Step) -> Bool {
 fn add_sequels(edit found: List<Course>, course: Course, steps: [Step]) {
   claim every earlier in old found { found.has(earlier) }
   claim every step in steps { has_sequel(found, course, step) }
+  claim found.size <= (old found).size + steps.size
 
   for step in steps {
     tally = course.tally + Int(step.counts)
@@ -297,6 +300,8 @@ fn next_courses(
     }
   }
 
+  claim if is_all_known(stances) { result.size <= courses.size }
+
   var found = List<Course>()
   for course in courses {
     steps = possible_steps(stances, deals, request, course.holder, challenger, is_first)
@@ -319,6 +324,28 @@ spec fn unkept_by(
     unkept_by(rankings, deals, agenda, promises, calls - 1),
     voting.survivor(rankings, deals, agenda, calls),
   )
+}
+
+// A promise is still to be kept just when its motion has won none of those roll calls.
+proof fn unkept_has_no_win(
+  rankings: Rankings,
+  deals: Deals,
+  agenda: Agenda,
+  promises: Promises,
+  calls: Int,
+) {
+  require 0 <= calls < agenda.size
+
+  spec held = voting.hold_votes(rankings, deals, agenda).roll_calls
+  claim every seat in 0..seats {
+    spec is_kept = any i in 0..calls { promises[seat] == some(held[i].winner) }
+    unkept_by(rankings, deals, agenda, promises, calls)[seat]
+      == if is_kept { none } else { promises[seat] }
+  }
+
+  if calls > 0 {
+    unkept_has_no_win(rankings, deals, agenda, promises, calls - 1)
+  }
 }
 
 // One of the courses is that of the first `calls` roll calls under these rankings.
@@ -371,8 +398,11 @@ pub fn possible_endings(
     }
   }
 
+  claim if is_all_known(stances) { result.size <= 1 }
+
   var courses: List<Course> = [Course { holder: agenda[0], tally: 0, unkept: promises }]
   for next in 1..agenda.size {
+    invariant if is_all_known(stances) { courses.size <= 1 }
     invariant every rankings: Rankings {
       if are_true_of(stances, rankings) and voting.has_no_repeats(agenda) {
         has_real_course(courses, rankings, deals, agenda, request, promises, next - 1)
@@ -397,6 +427,15 @@ pub fn possible_endings(
     }
   } by {
     if request is some(asked) { requests.tally_decides(asked, rankings, deals, agenda) }
+  }
+
+  prove every rankings: Rankings {
+    spec minutes = voting.hold_votes(rankings, deals, agenda)
+    unkept_by(rankings, deals, agenda, promises, agenda.size - 1)
+        .count(promise => promise is not none)
+      == promises.count(promise => promise is some(motion) and not minutes.has_win_for(motion))
+  } by {
+    unkept_has_no_win(rankings, deals, agenda, promises, agenda.size - 1)
   }
 
   courses.map(course => Ending {

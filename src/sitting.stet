@@ -79,6 +79,13 @@ pub fn Sitting.spare(self) -> Int { @favors_left() + @soundings_left }
 
 // The ways that the meeting could end if the gavel fell now, for all that the chair knows.
 pub fn Sitting.possible_endings(self) -> List<Ending> {
+  spec minutes = @puzzle.meeting.hold(@plan)
+  claim any ending in result {
+    forecast.is_ending_of(ending, minutes, @puzzle.request, @puzzle.meeting.promises())
+  }
+
+  claim if not @is_hidden.has(true) { result.size <= 1 }
+
   promises = @meeting().promises()
   endings =
     forecast.possible_endings(@stances(), @plan.deals, @plan.agenda, @puzzle.request, promises)

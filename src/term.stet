@@ -3,7 +3,7 @@ import random
 import ./dealer { Puzzle, Round }
 import ./forecast { Ending }
 import ./ledger { Change, Ledger }
-import ./meeting { Plan }
+import ./meeting { Plan, could_be }
 import ./members { Seat, seats }
 import ./sitting { Sitting }
 import ./voting { Minutes }
@@ -33,6 +33,15 @@ pub fn Record.of(sitting: Sitting) -> Record {
   // The votes are those of the rankings that were dealt, on the agenda and deals that were set.
   claim result.minutes
     == voting.hold_votes(sitting.puzzle.meeting.rankings, sitting.plan.deals, sitting.plan.agenda)
+
+  // What's scored is what the roll calls decided, and what the chair had left.
+  claim forecast.is_ending_of(
+    result.ending(),
+    result.minutes,
+    sitting.puzzle.request,
+    sitting.puzzle.meeting.promises(),
+  )
+  claim result.spare == sitting.spare()
 
   meeting = sitting.meeting()
   minutes = meeting.hold(sitting.plan)
@@ -71,20 +80,41 @@ fn points_for(ending: Ending, spare: Int) -> Int {
   won + granted + points_for_breaking_a_promise * ending.broken
 }
 
-pub fn Record.points(self) -> Int {
-  broken = @count(:promise_broken)
-  points_for(Ending { is_carried: @is_carried(), is_granted: @is_granted(), broken }, @spare)
+fn Record.ending(self) -> Ending {
+  Ending { is_carried: @is_carried(), is_granted: @is_granted(), broken: @count(:promise_broken) }
 }
+
+pub fn Record.points(self) -> Int { points_for(@ending(), @spare) }
 
 // What a meeting will score if the gavel falls now. The two differ if hidden votes could decide it.
 pub data Worth { least: Int, most: Int }
 
 // The real score is in `Record.of`, but showing that would give away how hidden members vote.
 pub fn Worth.of(sitting: Sitting) -> Worth {
+  claim if Record.of(sitting) returns record { result.least <= record.points() <= result.most }
+
+  // With nobody hidden it's one number.
+  claim if not sitting.is_hidden.has(true) { result.least == result.most }
+
+  endings = sitting.possible_endings()
+  prove if Record.of(sitting) returns record { endings.has(record.ending()) }
+
   spare = sitting.spare()
-  scores = sitting.possible_endings().map(ending => points_for(ending, spare))
+  scores = endings.map(ending => points_for(ending, spare))
   (some(least), some(most)) = (scores.min(), scores.max()) else panic("a meeting ends somehow")
   Worth { least, most }
+}
+
+// What a plan is said to be worth doesn't depend on what a hidden member ranks below their
+// favorite.
+pub proof fn worth_keeps_secrets(one: Sitting, other: Sitting) {
+  require one.plan == other.plan, one.is_hidden == other.is_hidden
+  require one.soundings_left == other.soundings_left, one.puzzle.request == other.puzzle.request
+  require one.puzzle.meeting.dealt == other.puzzle.meeting.dealt
+  require one.puzzle.meeting.ledger == other.puzzle.meeting.ledger
+  require could_be(other.puzzle.meeting.rankings, one.puzzle.meeting.rankings, one.is_hidden)
+
+  claim Worth.of(one) == Worth.of(other)
 }
 
 pub type Term { pub readonly seed: u32, pub readonly records: List<Record> }
@@ -100,7 +130,11 @@ pub type Term { pub readonly seed: u32, pub readonly records: List<Record> }
 // Short enough to pass on to a friend.
 pub fn random_seed() -> u32 { u32(Random.below(1_000_000)) }
 
-pub fn Term.new(seed: u32) -> Term { Term { seed, records: [] } }
+pub fn Term.new(seed: u32) -> Term {
+  claim result.points() == 0
+
+  Term { seed, records: [] }
+}
 
 pub fn Term.ledger(self) -> Ledger { @records.last()?.ledger else Ledger.new() }
 
@@ -132,6 +166,7 @@ pub fn Term.bang_gavel(edit self, sitting: Sitting) -> Record {
 
   claim result == Record.of(sitting)
   claim @records == old @records + [result]
+  claim @points() == (old self).points() + result.points()
 
   // Another meeting is held just when this one wasn't marked as the last.
   claim if @open_meeting() returns next { sitting.puzzle.meeting.is_last == (next is none) }
