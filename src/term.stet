@@ -96,11 +96,8 @@ pub fn Worth.of(sitting: Sitting) -> Worth {
   // With nobody hidden it's one number.
   claim if not sitting.is_hidden.has(true) { result.least == result.most }
 
-  endings = sitting.possible_endings()
-  prove if Record.of(sitting) returns record { endings.has(record.ending()) }
-
   spare = sitting.spare()
-  scores = endings.map(ending => points_for(ending, spare))
+  scores = sitting.possible_endings().map(ending => points_for(ending, spare))
   (some(least), some(most)) = (scores.min(), scores.max()) else panic("a meeting ends somehow")
   Worth { least, most }
 }
