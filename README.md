@@ -91,6 +91,13 @@ what's drawn, and which move each key makes, are only tested.
 - What the clerk is told doesn't depend on what a hidden member ranks below their favorite, and a
   hidden member never refuses a deal for ranking its motion last.
 
+**What a plan is worth**
+- If a plan's worth is one number, that's what the gavel scores. If it's a range, the score is within
+  it. With nobody hidden, it's one number.
+- It doesn't depend on what a hidden member ranks below their favorite.
+- A term's total starts at 0, and each gavel adds just that meeting's score. That the desk shows this
+  total as "so far" is only tested, and so is how many points each thing scores.
+
 **Favors**
 - You can't spend favors that you don't hold, and none is lost or made. Every promise leaves a debt,
   and a vote that you call in takes no favors and leaves none. A member holds a grudge just when they
@@ -137,6 +144,8 @@ The tests judge the game by a separate model of the votes, in src/model.tests.
 - That the dealer's plan can be entered from the keyboard.
 - That the same seed gives the same term, and that other seeds give other rankings.
 - The score and the members' prices, over random terms.
+- That the worth is a range only when hidden rankings could give each of its ends.
+- That the minute book has the worth and the total that the desk showed, over random terms.
 - That quitting asks first until you've seen your score, and that the game waits on a terminal
   that's too small.
 - That the number you're given on quitting deals the same term, and that on a small terminal the
@@ -146,5 +155,5 @@ The tests judge the game by a separate model of the votes, in src/model.tests.
 - Every word of the briefing, in each of those 85 states, and of the end of the term, on random
   terms.
 - All that's on the screen. On random meetings, the forecast, the rankings, each vote and its reason,
-  the request, the votes that you're owed and the advice are read back and compared with the model,
-  and no frame of the desk may depend on a hidden ranking.
+  the request, the worth, the votes that you're owed and the advice are read back and compared with
+  the model, and no frame of the desk may depend on a hidden ranking.
