@@ -60,8 +60,11 @@ takes no favors and leaves no debt. The gavel uses it up. Until then it lasts th
 member comes to hold a grudge. An unused vote scores nothing.
 
 ## What's proved
-The proofs are about the game's state, and about calls that return. They stop short of the screen:
-what's drawn, and which move each key makes, are only tested.
+The proofs cover the rules below. Throughout, these things are only tested:
+- what's drawn on the screen, and which move each key makes
+- that the game doesn't crash or hang
+- that the six requests are judged as they're worded above
+- each member's price, and how many points each thing scores, spare favors and soundings included.
 
 **Votes**
 - A member votes for the motion that they agreed to back if it's on the floor, and otherwise never
@@ -83,32 +86,29 @@ what's drawn, and which move each key makes, are only tested.
 - You can sound out two hidden members in a meeting, and no more.
 
 **The clerk**
-- When the clerk says that your proposal will carry or will fail, or that a debt will be met or
-  won't, it's right, whatever the hidden rankings are. Each side gets at least the votes that it
-  counts. With nobody hidden, it's never in doubt.
-- When it says that a request will be granted or won't be, it's right, whatever the hidden rankings
-  are. That it's unsure only when the hidden votes could decide the matter is only tested.
-- What the clerk is told doesn't depend on what a hidden member ranks below their favorite, and a
-  hidden member never refuses a deal for ranking its motion last.
+- When the clerk is sure whether your proposal will carry, a debt be met or a request be granted, it's
+  right, whatever the hidden rankings are.
+- With nobody hidden, it's never in doubt about your proposal or a debt. Beyond that, it isn't proved
+  to be sure whenever it could be.
+- Each side of a roll call gets at least the votes that the clerk counted for it.
+- The clerk is told nothing of a hidden member's ranking but their favorite. A hidden member refuses
+  every deal, and never gives ranking the motion last as the reason.
 
 **What a plan is worth**
 - If a plan's worth is one number, that's what the gavel scores. If it's a range, the score is within
-  it. With nobody hidden, it's one number.
-- It doesn't depend on what a hidden member ranks below their favorite.
-- A term's total starts at 0, and each gavel adds just that meeting's score. That the desk shows this
-  total as "so far" is only tested, and so is how many points each thing scores.
+  it. With nobody hidden, it's one number. That a range is no wider than it has to be is only tested.
+- The worth doesn't depend on what a hidden member ranks below their favorite.
+- A term's total starts at 0, and each gavel adds just that meeting's score.
 
 **Favors**
 - You can't spend favors that you don't hold, and none is lost or made. Every promise leaves a debt,
   and a vote that you call in takes no favors and leaves none. A member holds a grudge just when they
   were waiting for their favorite to win a roll call and it didn't.
 - A member owes you a vote from when the roll calls grant their request until you use it or they come
-  to hold a grudge, and at no other time. You can't use it twice. That the six requests are judged as
-  they're worded above is only tested.
+  to hold a grudge, and at no other time. You can't use it twice.
 - Each meeting opens with the favors, debts and grudges that the last one left, and its record is
   never changed afterward.
-- A meeting is marked as the last just when no other follows it. What the screens then say of a
-  promise is only tested.
+- The game treats a meeting as the last just when no other follows it.
 
 **The meetings that you're dealt**
 - Every member ranks every motion that could be called, once each, with an amendment first. One who
@@ -128,7 +128,8 @@ no meeting skips them, and that passing them means what's said here.
   hidden members you sound out, some plan that's paid for in favors is sure to grant it, to win and to
   keep your promises.
 
-The search for those plans isn't proved. If it ever gave a bad one, the dealer would panic.
+The search for those plans isn't proved. If it ever gave a bad one, the dealer would stop with an
+error, and the meeting wouldn't open.
 
 ## What's only tested
 The tests judge the game by a separate model of the votes, in src/model.tests.
