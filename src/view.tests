@@ -187,6 +187,18 @@ test "quitting in the middle of a term asks first" {
   expect player.session.has_quit()
 }
 
+test "another q leaves the question as it is, and one n closes it" {
+  var player = seated(6)
+  player.session.resize(each((80, 24), (40, 10)))
+  before = player.screen_after("")
+  question = player.screen_after("q")
+  expect question.contains("Resign the chair?")
+  expect player.screen_after(each("q", "qqq")) == question and not player.session.has_quit()
+  expect player.screen_after("n") == before
+  _ = player.screen_after("qqy")
+  expect player.session.has_quit()
+}
+
 test "the question before quitting gives the term's number, and says what it's for" {
   (seed, option) = each<(u32, Text)>((1, "--seed 1 "), (4_294_967_295, "--seed 4294967295 "))
   var player = Player { app: App.new(seed) }
