@@ -107,6 +107,8 @@ const replay_advice =
 
 // A cramped box may lose its last rows, so there the keys come first and the advice last.
 pub fn confirm_quit(seed: u32, is_cramped: Bool) -> Bool {
+  claim before ui.quit() { ui.is_pressed(key: :char('y')) returned true }
+
   answers = [("y", "resign"), ("n", "stay")]
   var closed = false
   ui.dialog("quit", "Resign the chair?", gap: if is_cramped { 0 } else { 1 }, () => {

@@ -14,6 +14,9 @@ const min_rows = 24
 
 // This runs again after every key or timer, so the state changes only inside a handler.
 pub fn show(edit app: App) {
+  // There are just two ways to quit, and each says when it may.
+  claim never uses ui.quit except [quit, dialogs.confirm_quit]
+
   ui.with_size((columns, rows) => {
     if columns >= min_columns and rows >= min_rows {
       show_screen(edit app, look.room(columns, rows))
@@ -38,6 +41,8 @@ pub fn show(edit app: App) {
 }
 
 fn quit(edit app: App) {
+  claim if not old app.is_finished { ui.quit never called }
+
   if app.is_finished or app.dialogs.has(:confirm_quit) {
     ui.quit()
   } else {

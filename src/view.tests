@@ -275,6 +275,35 @@ test "on every screen, q asks first until the player has seen the term's score a
   expect player.app.term.records.size == 1
 }
 
+// Any key but Ctrl-C, and most often one that the question might take for an answer.
+fn any_key(edit rng: random.Rng) -> Text {
+  if rng.chance(0.3) { return "{Char(u8(rng.between(32, 126)))}" }
+  rng.choice<Text>([
+    "q", "q", "q", "y", "n", "Y", " ", "\r", "?", "g", "\t", "\x19", "\x1b", "\x1b[D",
+  ]) else panic("there are keys")
+}
+
+test "whatever keys are pressed, only y at the question ends an unfinished term" (seed: u32) {
+  var rng = random.new(seed), player = Player { app: App.new(6) }, is_asked = false
+  for _ in 0..100 {
+    size = rng.choice([(80, 24), (120, 40), (40, 10), (8, 3)]) else panic("there are sizes")
+    player.session.resize(size)
+    before = player.screen_after("")
+    key = any_key(edit rng)
+    screen = player.screen_after(key)
+    expect player.session.has_quit() == (is_asked and key == "y")
+
+    if player.session.has_quit() {
+      player.session = ui.Session.new(size)  // This carries on from the question.
+    } else if is_asked and key is not "n" | " " | "\r" | "\x1b" {
+      expect screen == before
+    } else {
+      is_asked = key == "q"
+      expect player.app.dialogs.count(dialog => dialog is :confirm_quit) == Int(is_asked)
+    }
+  }
+}
+
 test "q works while the help or a briefing is open" {
   var player = Player { app: App.new(1) }
   expect player.press(each("q", " ?q")).contains("Resign the chair?")
