@@ -33,6 +33,8 @@
 13. **A plan is worth what I'm told.** When the desk tells me what a plan is worth, that's what I
     score if I bang the gavel on it. When it gives a range, my score is within it.
 14. **"So far" is the sum of what the term's earlier meetings scored.**
+15. **A slip doesn't cost me my term.** No key but `y` at the question, or Ctrl-C, ends an unfinished
+    term.
 
 ## Other rules
 - My support means that the member's favorite wins a roll call at the next meeting.
@@ -82,6 +84,7 @@
   meeting that can be won without guessing.
 - Quitting asks first, until I've reached the review that gives the term's score and number. The
   question gives the number as `--seed N`, and says that it plays the term again from its start.
+  Another `q` leaves it as it is, and one `n`, Space, Enter or Esc closes it.
 - On a terminal that's too small, the game says so and waits as it was. I can still quit, and the
   question then begins with how to resign, followed by the term's number.
 - Everything fits at 80 by 24, with no words cut off.

@@ -43,9 +43,9 @@ pub fn show(edit app: App) {
 fn quit(edit app: App) {
   claim if not old app.is_finished { ui.quit never called }
 
-  if app.is_finished or app.dialogs.has(:confirm_quit) {
+  if app.is_finished {
     ui.quit()
-  } else {
+  } else if not app.dialogs.has(:confirm_quit) {
     app.dialogs.push(:confirm_quit)
   }
 }
