@@ -69,3 +69,58 @@ test "the number that's given on quitting a random term deals it again" {
   Env.arguments = ["--seed", number]
   expect resign() == (desk, number)
 }
+
+// What's on the terminal once the program has ended.
+fn left_on_terminal() -> Text {
+  var screen = tui.Pane.new(80, 24, 0)
+  _ = screen.push(Stdout.out)
+  screen.frame(0).text().trim()
+}
+
+// Closes the help, types these keys, and returns the exit code and what's left on the terminal.
+fn play(keys: Str) -> (u8, Text) {
+  Stdout.out.clear()
+  Stdin.after(1s, " " + keys)
+  code = main()
+  expect Terminal.mode is :normal
+  (code, left_on_terminal())
+}
+
+const ctrl_c = "\x03"
+
+test "Ctrl-C leaves a random term's number, which deals it again" {
+  run_as_written()
+  Stdin.after(1s, "  ")
+  Stdin.after(2s, "q")
+  Stdin.after(3s, "n" + ctrl_c)
+  expect main() == 130
+  desk = screen_before("Resign")
+  left = left_on_terminal()
+  number = left.strip_prefix("Play this term again with --seed ") else panic("there's no number")
+  Env.arguments = ["--seed", number]
+  expect resign() == (desk, number)
+}
+
+test "y and Ctrl-C leave the term's number" with Env = FakeEnv { arguments: ["--seed", "6"] } {
+  run_as_written()
+  line = "Play this term again with --seed 6"
+  expect play(" ?" + ctrl_c) == (130, line)
+  expect play(" g" + ctrl_c) == (130, line)
+  (Terminal.columns, Terminal.rows) = (40, 10)
+  expect play("qqy") == (0, line)
+}
+
+// From the first briefing to the minute book, on the agendas as dealt.
+const whole_term = (" g" + "l".repeat(12) + " ").repeat(6)
+
+test "q after the score leaves the term's number, and after n it's the new term's" {
+  set_time_limit(120s)
+  run_as_written()
+  Env.arguments = ["--seed", "6"]
+  expect play(whole_term + "q") == (0, "Play this term again with --seed 6")
+
+  Random.below.answer_next(654_321)
+  Stdin.after(2s, "y")
+  expect play(whole_term + "nq") == (0, "Play this term again with --seed 654321")
+  expect screen_before("stay").contains("--seed 654321 ")
+}
