@@ -1,4 +1,5 @@
 // These tests run the real main on a fake terminal. Time is simulated, so waiting takes no time.
+import random
 import sockets { FakeSignals }
 import system { FakeEnv, FakeLog, FakeStdin, FakeStdout }
 import unix { FakeTerminal }
@@ -31,11 +32,17 @@ test "the terminal is put back after SIGTERM" {
   Signals.after(1s, :term)
   _ = main()
   expect Terminal.mode is :normal and Signals.exit_signal == :term
+  expect left_on_terminal() == ""
 }
 
 test "it says so if there's no terminal" {
   Terminal.attached = false
   expect main() == 1 and Log.lines.any(line => line.contains("can't use the terminal"))
+  expect left_on_terminal() == ""
+}
+
+test "a bad option leaves no term's number" with Env = FakeEnv { arguments: ["--seed", "six"] } {
+  expect main() == 2 and left_on_terminal() == ""
 }
 
 test "--seed chooses the term" with Env = FakeEnv { arguments: ["--seed", "1"] } {
@@ -123,4 +130,26 @@ test "q after the score leaves the term's number, and after n it's the new term'
   Stdin.after(2s, "y")
   expect play(whole_term + "nq") == (0, "Play this term again with --seed 654321")
   expect screen_before("stay").contains("--seed 654321 ")
+}
+
+test "wherever a key ends the game, just the number of the term in play is left" (seed: u32) {
+  set_time_limit(120s)
+  run_as_written()
+  var rng = random.new(seed), number = Int(seed), keys = ""
+  Env.arguments = ["--seed", "{seed}"]
+
+  // Stop anywhere in a term, in its minutes, or early in the term that follows.
+  match rng.below(3) {
+    0 => keys = whole_term[..rng.below(whole_term.size)]
+    1 => keys = whole_term + "3lllll"[..rng.below(7)]
+    else => {
+      number = rng.below(1_000_000)
+      Random.below.answer_next(number)
+      keys = whole_term + "n" + whole_term[..rng.below(16)]
+    }
+  }
+
+  dialog = rng.choice<Text>(["", "?", "q", "?q"]) else panic("there are dialogs")
+  (way_out, code): (Text, u8) = if rng.chance(0.5) { ("qy", 0) } else { (ctrl_c, 130) }
+  expect play(keys + dialog + way_out) == (code, "Play this term again with --seed {number}")
 }

@@ -45,7 +45,10 @@ fn main() {
   }
 
   wait_for(terminal, edit screen, "You carried 0 of 6")
+  review = screen.frame(0).text()
+  number = review.lines()[0].words().last() else panic("the header has the term's number")
   terminal.add("q".bytes)
+  wait_for(terminal, edit screen, "Play this term again with --seed {number}")
 
   // Read to the end, since it can't end while the terminal's buffer is full.
   while tasks.limit_waits(10s, () => terminal.next()) is not none {}
