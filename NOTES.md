@@ -23,7 +23,7 @@
 8. **What I'm told of my debts and my score is true.** That goes for each briefing, and for the end
    of the term.
 9. **A term's number deals that term.** The one that I'm given when I quit is that of the term that
-   I was playing.
+   I was playing, and whichever key I leave by, it's left on the terminal.
 10. **A request is never a trap, or a gift.** Every request can be granted while I win, without
     guessing or breaking my word, and never by doing nothing.
 11. **A vote that I'm owed was earned.** A member owes me a vote only for a request that I granted,
@@ -85,6 +85,9 @@
 - Quitting asks first, until I've reached the review that gives the term's score and number. The
   question gives the number as `--seed N`, and says that it plays the term again from its start.
   Another `q` leaves it as it is, and one `n`, Space, Enter or Esc closes it.
+- Ctrl-C ends the game without asking, and exits with 130. `y`, and `q` after the score, exit with 0.
+  Each puts the terminal back, and then prints "Play this term again with --seed N". A signal, a bad
+  option or an unusable terminal prints no such line.
 - On a terminal that's too small, the game says so and waits as it was. I can still quit, and the
   question then begins with how to resign, followed by the term's number.
 - Everything fits at 80 by 24, with no words cut off.

@@ -20,7 +20,8 @@ Options is cli.Cli { seed as "--seed N" }
 // How long the program has to finish after a signal such as SIGTERM.
 const time_to_stop = 5s
 
-// Takes over the terminal, runs the view until it ends, and then puts the terminal back.
+// Takes over the terminal, runs the view until it ends, and then puts the terminal back. If the
+// player left by a key, it leaves the term's number there.
 fn run_on_screen(edit app: App) -> ui.Ending {
   (ending, received) = terminal.full_screen(time_to_stop, screen => with ScreenIo = screen.io() {
     ui.run(
@@ -30,8 +31,12 @@ fn run_on_screen(edit app: App) -> ui.Ending {
     )
   })
 
-  // If a signal stopped the program, it exits by that signal once main has returned.
-  if received is some(signal) { Signals.exit_with_signal(signal) }
+  match received {
+    // If a signal stopped the program, it exits by that signal once main has returned.
+    some(signal) => Signals.exit_with_signal(signal)
+    none => Console.print("Play this term again with --seed {app.term.seed}")
+  }
+
   ending
 }
 

@@ -139,7 +139,8 @@ test "wherever a key ends the game, just the number of the term in play is left"
   Env.arguments = ["--seed", "{seed}"]
 
   // Stop anywhere in a term, in its minutes, or early in the term that follows.
-  match rng.below(3) {
+  stage = rng.below(3)
+  match stage {
     0 => keys = whole_term[..rng.below(whole_term.size)]
     1 => keys = whole_term + "3lllll"[..rng.below(7)]
     else => {
@@ -150,6 +151,8 @@ test "wherever a key ends the game, just the number of the term in play is left"
   }
 
   dialog = rng.choice<Text>(["", "?", "q", "?q"]) else panic("there are dialogs")
-  (way_out, code): (Text, u8) = if rng.chance(0.5) { ("qy", 0) } else { (ctrl_c, 130) }
+  way_out = if rng.chance(0.5) { "qy" } else { ctrl_c }
+  has_seen_score = stage == 1
+  code: u8 = if way_out == "qy" or (has_seen_score and dialog.has('q')) { 0 } else { 130 }
   expect play(keys + dialog + way_out) == (code, "Play this term again with --seed {number}")
 }
