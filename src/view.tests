@@ -797,8 +797,25 @@ test "the total so far may be negative, and starts again with a new term" {
   expect player.worth() == "Worth 0 points, 0 so far"
 }
 
-test "the agenda as dealt is worth nothing, even if the clerk can't count it out" {
-  expect seated(40).press("").contains("your proposal might carry · Worth 0 points, 0 so far")
+test "the agenda as dealt will fail and is worth nothing, even if the clerk can't count it out" {
+  var player = seated(40)
+  as_dealt = "your proposal will fail · Worth 0 points, 0 so far"
+  expect player.press("").contains(as_dealt)
+  for way_back in ["h", "r"] {
+    expect player.press("l").contains("might carry · Worth 0 to 16 points")
+    expect player.press(way_back).contains(as_dealt)
+  }
+
+  bought = player.press("1p")
+  expect bought.contains("Mr. Pruitt will back B")
+  expect bought.contains("might carry · Worth 0 to 15 points")
+  expect player.press("p").contains(as_dealt) and player.press("ddd").contains(as_dealt)
+}
+
+test "the agenda as dealt won't grant the request, even if the clerk can't count that out" {
+  desk = seated(8).press("")
+  expect desk.contains("will fail · Worth 0 points")
+  expect desk.contains("that A win two or more roll calls ✗ won't be granted")
 }
 
 test "the minute book has what the desk said of each meeting, and of those before it" (seed: u32) {
