@@ -81,9 +81,8 @@ fn handle_keys(edit desk: Desk) {
 }
 
 fn agenda_panel(desk: Desk, so_far: Int, room: Room) {
-  plan = desk.sitting.plan
   stances = desk.sitting.stances()
-  outlook = forecast.adoption(stances, plan.deals, plan.agenda)
+  outlook = desk.sitting.adoption()
   worth = worth_in_words(Worth.of(desk.sitting))
   title = "Agenda: {verdict(outlook)} · Worth {worth}, {so_far} so far"
   border = look.for_outlook(outlook)
@@ -92,14 +91,12 @@ fn agenda_panel(desk: Desk, so_far: Int, room: Room) {
 
     // The smallest screen has no row to spare, so this is written in the panel's lower border.
     if desk.sitting.puzzle.request is some(request) {
-      ui.overlay(:below, () => request_row(desk, stances, request))
+      ui.overlay(:below, () => request_row(request, desk.sitting.granting()))
     }
   })
 }
 
-fn request_row(desk: Desk, stances: Stances, request: Request) {
-  plan = desk.sitting.plan
-  outlook = forecast.granting(stances, plan.deals, plan.agenda, request)
+fn request_row(request: Request, outlook: Outlook) {
   asked = voices.plainly(request, is_brief: true)
   cell([run(" {asked} "), run("{request_mark(outlook)} ", look.for_outlook(outlook))], :fit)
 }

@@ -155,13 +155,21 @@ fn check_expectation(said: Str, sitting: Sitting, holder: Motion, challenger: Mo
   }
 }
 
+// What the clerk should say of something, given whether it happens in each possible meeting.
+fn forecast_of(happens: [Bool], if_all: Str, if_some: Str, if_none: Str) -> Text {
+  if not happens.has(true) { if_none } else if happens.has(false) { if_some } else { if_all }
+}
+
 fn check_agenda_panel(lines: [Str], sitting: Sitting) {
   meeting = sitting.puzzle.meeting
   plan = sitting.plan
   standing = [plan.agenda[0]] + model.winners(meeting, plan.agenda, plan.deals)
-  verdict = if standing.last() == some(:proposal) { "will carry" } else { "will fail" }
-  expect lines[0].contains(verdict)
-    or (lines[0].contains("might carry") and sitting.is_hidden.has(true))
+  carries = model.possible_meetings(sitting).map(possible => {
+    model.winners(possible, plan.agenda, plan.deals).last() == some(:proposal)
+  })
+
+  expect carries.has(standing.last() == some(:proposal))
+  expect lines[0].contains(forecast_of(carries, "will carry", "might carry", "will fail"))
 
   rivals = Motion.all.filter(motion => meeting.rankings[0].has(motion))
   for row, motion in plan.agenda + rivals.filter(rival => not plan.agenda.has(rival)) {
@@ -238,18 +246,21 @@ fn check_request_row(line: Str, sitting: Sitting) {
   asked = model.request_in_words(meeting, request.wish.seat)
     .replace("more than one roll call", "more than once")
     .replace("a roll call with", "with")
-  is_granted = model.grants(meeting, request.wish.seat, sitting.plan)
-  mark = if is_granted { "✓ will be granted" } else { "✗ won't be granted" }
-  expect said == "{asked} {mark}" or (said == "{asked} ? unsure" and sitting.is_hidden.has(true))
+  grants = model.possible_meetings(sitting)
+    .map(possible => { model.grants(possible, request.wish.seat, sitting.plan) })
+
+  expect grants.has(model.grants(meeting, request.wish.seat, sitting.plan))
+  mark = forecast_of(grants, "✓ will be granted", "? unsure", "✗ won't be granted")
+  expect said == "{asked} {mark}"
 }
 
 test "all that the desk says is true, and it's in no doubt unless someone is hidden" (seed: u32) {
   set_time_limit(120s)
   var rng = random.new(seed)
   opened = random_sitting(edit rng)
-  for _ in 0..8 {
+  for tried in 0..=8 {
     var sitting = copy opened
-    meddle(edit rng, edit sitting)
+    if tried > 0 { meddle(edit rng, edit sitting) }
     if rng.chance(0.5) {
       for seat in 0..seats {
         sitting.sound_out(seat) catch _ {}

@@ -319,8 +319,8 @@ fn lookalikes(sitting: Sitting, meeting: Meeting, next: Size) -> List<Meeting> {
   found
 }
 
-// The least and the most that the gavel could score now, for all that the chair has been told.
-pub fn worth(sitting: Sitting) -> (Int, Int) {
+// What the meeting could be, for all that the chair has been told.
+pub fn possible_meetings(sitting: Sitting) -> List<Meeting> {
   plan = sitting.plan
   var possible = lookalikes(sitting, sitting.puzzle.meeting, 1)
   if plan == (Plan { agenda: sitting.puzzle.meeting.dealt }) {
@@ -330,6 +330,11 @@ pub fn worth(sitting: Sitting) -> (Int, Int) {
     }
   }
 
-  scores = possible.map(meeting => score(sitting, meeting)).sorted()
+  possible
+}
+
+// The least and the most that the gavel could score now.
+pub fn worth(sitting: Sitting) -> (Int, Int) {
+  scores = possible_meetings(sitting).map(meeting => score(sitting, meeting)).sorted()
   (scores[0], scores[scores.size - 1])
 }

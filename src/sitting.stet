@@ -1,6 +1,6 @@
 // What the chair can do before the gavel falls. Nothing here is final, except a sounding.
 import ./dealer { Puzzle }
-import ./forecast { Ending, Stances }
+import ./forecast { Ending, Outlook, Stances }
 import ./ledger
 import ./meeting { Meeting, Plan, soundings }
 import ./members { Seat, seats }
@@ -93,6 +93,38 @@ pub fn Sitting.possible_endings(self) -> List<Ending> {
 
   // It's no secret that doing nothing loses, and grants no request.
   endings.filter(ending => not ending.is_carried and not ending.is_granted)
+}
+
+// Whether the proposal would be adopted if the gavel fell now.
+pub fn Sitting.adoption(self) -> Outlook {
+  spec is_carried = @puzzle.meeting.hold(@plan).adopted == :proposal
+  claim (result != :sure or is_carried) and (result != :hopeless or not is_carried)
+
+  // It's in doubt just when the endings that the worth counts go both ways.
+  claim (result == :in_doubt)
+    == (@possible_endings().any(ending => ending.is_carried)
+      and @possible_endings().any(ending => not ending.is_carried))
+
+  claim if not @is_hidden.has(true) { result != :in_doubt }
+  claim if @plan.agenda == @puzzle.meeting.dealt and @plan.deals == no_deals { result == :hopeless }
+
+  forecast.adoption(@stances(), @plan.deals, @plan.agenda)
+}
+
+// Whether a request would be granted if the gavel fell now.
+pub fn Sitting.granting(self) -> Outlook {
+  spec is_granted = @puzzle.request is some(asked) and @puzzle.meeting.grants(@plan, asked)
+  claim (result != :sure or is_granted) and (result != :hopeless or not is_granted)
+
+  claim (result == :in_doubt)
+    == (@possible_endings().any(ending => ending.is_granted)
+      and @possible_endings().any(ending => not ending.is_granted))
+
+  claim if not @is_hidden.has(true) { result != :in_doubt }
+  claim if @plan.agenda == @puzzle.meeting.dealt and @plan.deals == no_deals { result == :hopeless }
+
+  request = @puzzle.request else return :hopeless
+  forecast.granting(@stances(), @plan.deals, @plan.agenda, request)
 }
 
 pub fn Sitting.swap(edit self, position: Size, other: Size) {
