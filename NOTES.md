@@ -35,6 +35,8 @@
 14. **"So far" is the sum of what the term's earlier meetings scored.**
 15. **A slip doesn't cost me my term.** No key but `y` at the question, or Ctrl-C, ends an unfinished
     term.
+16. **The desk doesn't contradict itself.** The verdict and the request's mark are in doubt only where
+    the worth allows for both outcomes.
 
 ## Other rules
 - My support means that the member's favorite wins a roll call at the next meeting.
@@ -68,8 +70,8 @@
   worth is written as in the minute book, and counts favors as the score does.
 - The worth is one number whenever it's the same however the hidden members vote, even if a roll call
   is in doubt. Otherwise it's a range, and some hidden rankings would give each of its ends.
-- I'm told that the agenda as dealt, with no deals, loses and grants no request. So its worth counts
-  on that, even where the verdict is "might carry". Nothing else is deduced from how meetings are dealt.
+- I'm told that the agenda as dealt, with no deals, loses and grants no request. The verdict, the
+  request's mark and the worth count on that. Nothing else is deduced from how meetings are dealt.
 - Members who are owed support, or hold a grudge, don't hide their rankings.
 - With everything known, the first meeting can be won by reordering. The second and fourth take a
   decoy or a deal, the third and fifth a deal, and the last two deals. A meeting asks for fewer

@@ -39,6 +39,11 @@ After the clerk's verdict, "Worth 17 points, 19 so far" gives what this meeting 
 the gavel now, and the total of the term's earlier meetings. While hidden members' votes could change
 the score, you're given the least and the most, as in "Worth 0 to 17 points".
 
+The agenda as dealt always loses, and grants no request. So whenever it's on your desk with no decoy
+and no deal, the verdict is "will fail" and any request "✗ won't be granted", whoever is still hidden.
+The debts, "Would beat" and "The clerk expects" go only by the votes that you know, even on the dealt
+agenda, so they may still be in doubt there.
+
 ### Requests
 At any meeting but the last, one member may ask something of you. The request is written under the
 agenda, where the clerk says whether it will be granted.
@@ -88,8 +93,10 @@ The proofs cover the rules below. Throughout, these things are only tested:
 **The clerk**
 - When the clerk is sure whether your proposal will carry, a debt be met or a request be granted, it's
   right, whatever the hidden rankings are.
-- With nobody hidden, it's never in doubt about your proposal or a debt. Beyond that, it isn't proved
-  to be sure whenever it could be.
+- On the agenda as dealt, with no deals, it says that your proposal will fail and that no request will
+  be granted. It's in doubt of either just when the endings that the worth counts go both ways.
+- With nobody hidden, it's never in doubt about your proposal, a debt or a request. Beyond that, it
+  isn't proved to be sure whenever it could be.
 - Each side of a roll call gets at least the votes that the clerk counted for it.
 - The clerk is told nothing of a hidden member's ranking but their favorite. A hidden member refuses
   every deal, and never gives ranking the motion last as the reason.
@@ -145,7 +152,8 @@ The tests judge the game by a separate model of the votes, in src/model.tests.
 - That the dealer's plan can be entered from the keyboard.
 - That the same seed gives the same term, and that other seeds give other rankings.
 - The score and the members' prices, over random terms.
-- That the worth is a range only when hidden rankings could give each of its ends.
+- That the worth is a range only when hidden rankings could give each of its ends, and that the verdict
+  and the request's mark are in doubt only when hidden rankings could decide them.
 - That the minute book has the worth and the total that the desk showed, over random terms.
 - That quitting asks first until you've seen your score, and that the game waits on a terminal
   that's too small.

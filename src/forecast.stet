@@ -133,9 +133,10 @@ pub fn standing(stances: Stances, deals: Deals, agenda: Agenda) -> List<List<Mot
 
 pub type Outlook = sure | in_doubt | hopeless
 
-fn outlook(possible: [Motion], motion: Motion) -> Outlook {
-  if not possible.has(motion) { return :hopeless }
-  if possible.all(other => other == motion) { :sure } else { :in_doubt }
+// Whether something happens in all of the possible cases, in some or in none.
+pub fn outlook<T>(possible: [T], happens: fn(T) -> Bool) -> Outlook {
+  if not possible.any(happens) { return :hopeless }
+  if possible.all(happens) { :sure } else { :in_doubt }
 }
 
 // Whether the chair's proposal will be adopted.
@@ -149,7 +150,7 @@ pub fn adoption(stances: Stances, deals: Deals, agenda: Agenda) -> Outlook {
 
   claim if is_all_known(stances) { result != :in_doubt }
 
-  outlook(standing(stances, deals, agenda)[agenda.size - 1], :proposal)
+  outlook(standing(stances, deals, agenda)[agenda.size - 1], winner => winner == :proposal)
 }
 
 // Whether a motion will win a roll call. If it loses its first it gets no other, so that's the one
@@ -176,7 +177,7 @@ pub fn any_win(stances: Stances, deals: Deals, agenda: Agenda, motion: Motion) -
 
   position = agenda.find(motion) else return :hopeless
   if agenda.size == 1 { return :hopeless }
-  outlook(standing(stances, deals, agenda)[max(position, 1)], motion)
+  outlook(standing(stances, deals, agenda)[max(position, 1)], winner => winner == motion)
 }
 
 // One way that a roll call could go: its winner, and whether it adds to a request's tally.
@@ -455,6 +456,5 @@ pub fn granting(stances: Stances, deals: Deals, agenda: Agenda, request: Request
   }
 
   possible = possible_endings(stances, deals, agenda, request, no_promises)
-  if not possible.any(ending => ending.is_granted) { return :hopeless }
-  if possible.all(ending => ending.is_granted) { :sure } else { :in_doubt }
+  outlook(possible, ending => ending.is_granted)
 }

@@ -108,7 +108,7 @@ pub fn Sitting.adoption(self) -> Outlook {
   claim if not @is_hidden.has(true) { result != :in_doubt }
   claim if @plan.agenda == @puzzle.meeting.dealt and @plan.deals == no_deals { result == :hopeless }
 
-  forecast.adoption(@stances(), @plan.deals, @plan.agenda)
+  forecast.outlook(@possible_endings(), ending => ending.is_carried)
 }
 
 // Whether a request would be granted if the gavel fell now.
@@ -123,8 +123,7 @@ pub fn Sitting.granting(self) -> Outlook {
   claim if not @is_hidden.has(true) { result != :in_doubt }
   claim if @plan.agenda == @puzzle.meeting.dealt and @plan.deals == no_deals { result == :hopeless }
 
-  request = @puzzle.request else return :hopeless
-  forecast.granting(@stances(), @plan.deals, @plan.agenda, request)
+  forecast.outlook(@possible_endings(), ending => ending.is_granted)
 }
 
 pub fn Sitting.swap(edit self, position: Size, other: Size) {
