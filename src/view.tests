@@ -818,6 +818,33 @@ test "the agenda as dealt won't grant the request, even if the clerk can't count
   expect desk.contains("that A win two or more roll calls ✗ won't be granted")
 }
 
+// The two rows above the keys, at the desk.
+fn Player.notice_after(edit self, keys: Str) -> Text {
+  unboxed(@screen_after(keys).lines()[21..23].join(" "))
+}
+
+test "d says that the deals for the decoy that left are off" {
+  var player = seated(6)
+  expect player.notice_after("d1p3pd")
+    == "With a straight face, you introduce “Put a telephone in it”. Your deals for X are off."
+  expect player.press("").contains("Favors ●●●●")
+  expect player.notice_after("3pd")
+    == "You put the decoy back in your drawer. Your deal for Y is off."
+}
+
+test "d keeps a deal for another motion, and doesn't say that it's off" {
+  var player = seated(6)
+  expect not player.notice_after("1pd").contains("off")
+  expect player.notice_after("d") == "With a straight face, you introduce “Put a telephone in it”."
+  expect player.press("").contains("Deal: backs ★ for 1 favor")
+}
+
+test "d says that a vote that was called in for the decoy is off, and it's still owed" {
+  var player = owed_by_pruitt()
+  expect player.notice_after("1sd1cd").ends_with("”. Your deal for X is off.")
+  expect player.press("").contains("Owes a vote (c); asks 1 favor")
+}
+
 test "the minute book has what the desk said of each meeting, and of those before it" (seed: u32) {
   set_time_limit(120s)
   var rng = random.new(seed), player = Player { app: App.new(seed) }, said = List<Text>()
