@@ -52,6 +52,9 @@ pub fn Desk.select_next_seat(edit self) { @select_seat((@seat + 1) % seats) }
 
 // Each press brings out the next decoy, and after the last puts them away.
 pub fn Desk.cycle_decoy(edit self) {
+  // It says that deals are off just when it has called some off.
+  claim @notice.ends_with(" off.") == (@sitting.plan.deals != old @sitting.plan.deals)
+
   decoy: Motion? = match @sitting.decoy() {
     none => :x
     some(:x) => :y

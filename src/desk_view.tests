@@ -1,9 +1,10 @@
 import random
 import extra/tui { Frame }
 import ./dealer { Puzzle }
-import ./disputes
+import ./disputes { Dispute }
 import ./fixtures { circle_puzzle, deals, meddle, motions, random_sitting }
 import ./ledger { Ledger }
+import ./meeting { Plan }
 import ./model
 import ./sitting { Sitting }
 
@@ -296,5 +297,54 @@ test "no frame of a dealt meeting depends on a ranking that's still hidden" (see
     if chosen == "s" and desk.seat == secret and desk.sitting.soundings_left > 0 { continue }
     expect frame_after(edit desk, chosen, size).runs()
       == frame_after(edit other, chosen, size).runs()
+  }
+}
+
+// All that the notice should say when d has turned one plan into the other.
+fn decoy_notice(dispute: Dispute, was: Plan, now: Plan) -> Text {
+  news: Text = if now.agenda[0].is_decoy {
+    "With a straight face, you introduce “{dispute.title(now.agenda[0])}”."
+  } else {
+    "You put the decoy back in your drawer."
+  }
+
+  gone = was.agenda.first_where(motion => not now.agenda.has(motion)) else return news
+  match model.size(was.deals) - model.size(now.deals) {
+    0 => news
+    1 => "{news} Your deal for {gone.letter} is off."
+    else => "{news} Your deals for {gone.letter} are off."
+  }
+}
+
+test "no key drops a deal without saying so, and d says so only then" (seed: u32) {
+  set_time_limit(120s)
+  var rng = random.new(seed)
+  var desk = Desk.new(disputes.for_meeting(seed, 0), random_sitting(edit rng))
+  for _ in 0..200 {
+    member = rng.between(1, seats)
+    moves: List<Text> = ["j", "k", "h", "l", "d", "d", "r", "{member}s"]
+    keys = if rng.chance(0.6) {
+      "{member}" + if rng.chance(0.7) { "p" } else { "c" }
+    } else {
+      rng.choice(moves) else panic("there are keys")
+    }
+
+    was = desk.sitting.plan
+    lines = frame_after(edit desk, keys).text().lines()
+    said = lines[21..23].join(" ").words().list().join(" ")
+    now = desk.sitting.plan
+    if keys == "d" { expect said == decoy_notice(desk.dispute, was, now) }
+
+    for seat in 0..seats {
+      backed = was.deals[seat] else continue
+      name = model.names[seat]
+      match now.deals[seat] {
+        some(motion) => expect motion == backed or said.contains("{name} will back {motion.letter}")
+        none => expect said.contains("call off your deal with {name}")
+          or said.ends_with("all deals are off.")
+          or said.ends_with("for {backed.letter} is off.")
+          or said.ends_with("for {backed.letter} are off.")
+      }
+    }
   }
 }
