@@ -37,6 +37,7 @@
     term.
 16. **The desk doesn't contradict itself.** The verdict and the request's mark are in doubt only where
     the worth allows for both outcomes.
+17. **No deal goes without a word.** `d` says that deals are off just when it has called some off.
 
 ## Other rules
 - My support means that the member's favorite wins a roll call at the next meeting.
@@ -51,7 +52,8 @@
   the roll call's reason says that I called it in.
 - A vote that I'm owed lasts the term, unless that member comes to bear a grudge. That cancels it for
   good, and the corridor says so. An unused vote scores nothing.
-- Swapping or withdrawing a decoy calls off the deals to back it.
+- Swapping or withdrawing a decoy calls off the deals to back it, votes that I called in included. The
+  notice then ends "Your deal for X is off." or "Your deals for X are off.", with that decoy's letter.
 - A deal is paid for even if it changes no vote, and even if the proposal fails.
 - A promise at the last meeting is allowed at the usual price. Its debt is left to my successor, so
   its favors and their points don't come back. That meeting's briefing, desk, corridor and minutes

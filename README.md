@@ -18,7 +18,7 @@ deal. As you work, the clerk shows what each motion would beat and how each roll
 |-|-|
 | ↑ ↓ or k j | Select an item. |
 | ← → or h l | Call it earlier or later. |
-| d | Introduce a decoy, swap it for the other, or put it away. |
+| d | Introduce a decoy, swap it for the other, or put it away. Any deals for the one that leaves are off. |
 | 1-7 or Tab | Select a member. |
 | s | Sound them out. Some declare only their favorite, and you have time for two a meeting. |
 | p | Promise your support, so that they back the selected item today. Press it again to call that off. |
@@ -84,6 +84,8 @@ The proofs cover the rules below. Throughout, these things are only tested:
 - The agenda can't lose or repeat a motion, and has one decoy at most.
 - A move leaves the rest of your plan alone. A deal changes no other deal, a sounding reveals nobody
   else, and changing the decoy calls off just the deals to back it.
+- Changing the decoy says that deals are off just when it has called some off. The decoy's letter, and
+  whether it says "deal" or "deals", are only tested.
 - A deal in force is for a motion on the agenda, with a member who isn't hidden and doesn't rank it
   last. Such a deal is accepted whenever the member is free to trade and you have the favors.
 - You can call in a vote just when it's owed and a deal's other rules allow it, whatever favors you

@@ -55,7 +55,15 @@ pub fn Desk.cycle_decoy(edit self) {
   // It says that deals are off just when it has called some off.
   claim @notice.ends_with(" off.") == (@sitting.plan.deals != old @sitting.plan.deals)
 
-  decoy: Motion? = match @sitting.decoy() {
+  leaving = @sitting.decoy()
+  deals = @sitting.plan.deals
+
+  // There's one decoy at most, so no deal is for the other.
+  prove every seat in 0..seats {
+    if deals[seat] is some(backed) and backed.is_decoy { leaving == some(backed) }
+  }
+
+  decoy: Motion? = match leaving {
     none => :x
     some(:x) => :y
     else => none
@@ -66,6 +74,13 @@ pub fn Desk.cycle_decoy(edit self) {
   @notice = match decoy {
     some(motion) => "With a straight face, you introduce “{@dispute.title(motion)}”."
     none => "You put the decoy back in your drawer."
+  }
+
+  gone = leaving else return
+  match deals.count(deal => deal == some(gone)) {
+    0 => {}
+    1 => @notice += " Your deal for {gone.letter} is off."
+    else => @notice += " Your deals for {gone.letter} are off."
   }
 }
 
