@@ -1,10 +1,7 @@
 # Notes
 
 ## Open questions
-- **What should the desk show when a hidden ranking decides what a plan is worth?** The ticket asks
-  for the score that the gavel will give. But "Worth 17 points" beside "might carry" would tell me
-  how hidden members vote without a sounding, which rules 5 and 12 forbid. So for just those plans
-  the desk gives the least and the most, as in "Worth 0 to 17 points". Is that the wording you want?
+None.
 
 ## Rules that must always hold
 1. **No vote comes from nowhere.** A member votes for the motion that they've agreed to back, and
@@ -92,6 +89,7 @@
 - Ctrl-C ends the game without asking, and exits with 130. `y`, and `q` after the score, exit with 0.
   Each puts the terminal back, and then prints "Play this term again with --seed N". A signal, a bad
   option or an unusable terminal prints no such line.
+- `n` after the score starts a new term without asking.
 - On a terminal that's too small, the game says so and waits as it was. I can still quit, and the
   question then begins with how to resign, followed by the term's number.
 - Everything fits at 80 by 24, with no words cut off.

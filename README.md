@@ -5,9 +5,10 @@ Order the amendments and trade favors to get your way through a term of six meet
 
     stet build
     tmp/main             # a random term
-    tmp/main --seed 1    # the term with this number, which is shown when you quit or a term ends
+    tmp/main --seed 1    # the term with this number
 
-It needs a terminal of at least 80 by 24. A term isn't saved.
+It needs a terminal of at least 80 by 24. A term isn't saved, but whichever key you leave by, its
+number is left on the terminal, as in "Play this term again with --seed 6".
 
 ## How to play
 The first two items on the agenda go to a vote, the winner faces the next, and the last one standing
@@ -25,7 +26,8 @@ deal. As you work, the clerk shows what each motion would beat and how each roll
 | c | Call in a vote that they owe you, for the selected item. Press it again to call that off. |
 | r | Go back to the agenda as dealt, with no deals. |
 | g | Bang the gavel. Then Space goes on, and ← looks back over the reasons for each vote. |
-| ? and q | Help, and quit. |
+| ? and q | Help, and quit. Until you've seen your score, `q` asks first, and only `y` resigns. |
+| Ctrl-C | Quit without being asked. |
 
 You begin with four favors, and a deal takes one to three. See that the member's favorite wins a roll
 call at the next meeting, and you get them back. Otherwise the member holds a grudge: they keep the
@@ -96,7 +98,9 @@ The proofs cover the rules below. Throughout, these things are only tested:
 - When the clerk is sure whether your proposal will carry, a debt be met or a request be granted, it's
   right, whatever the hidden rankings are.
 - On the agenda as dealt, with no deals, it says that your proposal will fail and that no request will
-  be granted. It's in doubt of either just when the endings that the worth counts go both ways.
+  be granted.
+- On any plan, the verdict or the request's mark is in doubt just when the worth allows for both
+  outcomes.
 - With nobody hidden, it's never in doubt about your proposal, a debt or a request. Beyond that, it
   isn't proved to be sure whenever it could be.
 - Each side of a roll call gets at least the votes that the clerk counted for it.
@@ -106,7 +110,8 @@ The proofs cover the rules below. Throughout, these things are only tested:
 **What a plan is worth**
 - If a plan's worth is one number, that's what the gavel scores. If it's a range, the score is within
   it. With nobody hidden, it's one number. That a range is no wider than it has to be is only tested.
-- The worth doesn't depend on what a hidden member ranks below their favorite.
+- The worth, the verdict and the request's mark don't depend on what a hidden member ranks below their
+  favorite.
 - A term's total starts at 0, and each gavel adds just that meeting's score.
 
 **Favors**
@@ -124,6 +129,10 @@ The proofs cover the rules below. Throughout, these things are only tested:
   holds a grudge ranks your proposal last.
 - Three members at most hide their rankings, and none who is owed support or holds a grudge.
 - Nobody makes a request at the last meeting, or while they have a grudge or a debt either way.
+
+**Quitting**
+- Ctrl-C and signals aside, the game quits only when the term is marked as finished, or for `y` at the
+  question. That it's marked just when you've seen your score is only tested.
 
 ## What's checked as it runs
 The dealer draws meetings at random, and opens only one that passes these checks. It's proved that
@@ -161,6 +170,9 @@ The tests judge the game by a separate model of the votes, in src/model.tests.
   that's too small.
 - That the number you're given on quitting deals the same term, and that on a small terminal the
   question still shows how to resign.
+- That another `q` leaves the question as it is, and that one `n` closes it.
+- That whichever key you leave by, the terminal is put back and the term's number is left on it.
+- That no key at the desk drops or replaces a deal without saying so.
 - That a promise is said to be for the next meeting only if one is held, and is otherwise left to
   your successor.
 - Every word of the briefing, in each of those 85 states, and of the end of the term, on random
