@@ -2,6 +2,7 @@ import random
 import ./disputes
 import ./fixtures { circle_puzzle, meddle, random_sitting }
 import ./model
+import ./screens { draw, smallest, squeezed }
 import ./sitting { Sitting }
 import ./term { Record }
 
@@ -13,32 +14,30 @@ fn circle_chamber() -> Chamber {
   Chamber.new(disputes.for_meeting(0, 0), Record.of(sitting))
 }
 
-// Returns the screen's text, with each run of spaces shortened to one.
-fn render(edit session: ui.Session, edit chamber: Chamber) -> Text {
-  frame = session.render((edit provider) => with ui.View = edit provider {
+fn press(edit session: ui.Session, edit chamber: Chamber, keys: Str) -> Text {
+  frame = draw(edit session, keys, (edit provider) => with ui.View = edit provider {
     _ = show(edit chamber, "Test", Room {})
   })
 
-  frame.text().words().list().join(" ")
+  squeezed(frame.text())
 }
 
 fn after_keys(keys: Str) -> Text {
-  var session = ui.Session.new((80, 24)), chamber = circle_chamber()
-  session.send_keys(keys)
-  render(edit session, edit chamber)
+  var session = ui.Session.new(smallest), chamber = circle_chamber()
+  press(edit session, edit chamber, keys)
 }
 
 test "the votes come one at a time, and the result waits for the last" {
-  var session = ui.Session.new((80, 24)), chamber = circle_chamber()
+  var session = ui.Session.new(smallest), chamber = circle_chamber()
   for answered in 0..seats {
-    screen = render(edit session, edit chamber)
+    screen = press(edit session, edit chamber, "")
     expect screen.count("For ") == answered and not screen.contains("wins")
     session.advance(time_per_vote)
   }
 
-  expect render(edit session, edit chamber).contains("A wins 6–1, and goes on to face B.")
+  expect press(edit session, edit chamber, "").contains("A wins 6–1, and goes on to face B.")
   session.advance(1m)
-  expect render(edit session, edit chamber).contains("Roll call 1 of 3")
+  expect press(edit session, edit chamber, "").contains("Roll call 1 of 3")
 }
 
 test "each vote is shown with its ranking and its reason" {
@@ -93,13 +92,13 @@ test "every vote, reason and tally on the screen is the model's" (seed: u32) {
   meddle(edit rng, edit sitting)
   meeting = sitting.puzzle.meeting
   plan = sitting.plan
-  var session = ui.Session.new((80, 24))
+  var session = ui.Session.new(smallest)
   var chamber = Chamber.new(disputes.for_meeting(seed, 0), Record.of(sitting))
   var holder = plan.agenda[0]
   for call, winner in model.winners(meeting, plan.agenda, plan.deals) {
     challenger = plan.agenda[call + 1]
-    session.send_keys(if call == 0 { " " } else { "  " })
-    screen = render(edit session, edit chamber).replace("(", "").replace(")", "")
+    keys = if call == 0 { " " } else { "  " }
+    screen = press(edit session, edit chamber, keys).replace("(", "").replace(")", "")
     for seat in 0..seats {
       expect screen.contains(expected_row(sitting, seat, holder, challenger))
     }

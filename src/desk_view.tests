@@ -6,32 +6,25 @@ import ./fixtures { circle_puzzle, deals, meddle, motions, random_sitting }
 import ./ledger { Ledger }
 import ./meeting { Plan }
 import ./model
+import ./screens { down, draw, left, right, smallest, squeezed, unboxed }
 import ./sitting { Sitting }
-
-const down = "\x1b[B"
-const left = "\x1b[D"
-const right = "\x1b[C"
 
 fn circle_desk(ledger: Ledger = Ledger.new()) -> Desk {
   Desk.new(disputes.for_meeting(0, 0), Sitting.new(circle_puzzle(ledger)))
 }
 
-fn frame_after(edit desk: Desk, keys: Str, size: (Int, Int) = (80, 24)) -> Frame {
+fn frame_after(edit desk: Desk, keys: Str, size: (Int, Int) = smallest) -> Frame {
   var session = ui.Session.new(size)
-  session.send_keys(keys)
-  session.render((edit provider) => with ui.View = edit provider {
+  draw(edit session, keys, (edit provider) => with ui.View = edit provider {
     show(edit desk, "Test", so_far: 0, room: look.room(size.0, size.1))
   })
 }
 
-// Returns the screen's text, with each run of spaces shortened to one.
-fn type_keys(edit desk: Desk, keys: Str) -> Text {
-  frame_after(edit desk, keys).text().words().list().join(" ")
-}
+fn press(edit desk: Desk, keys: Str) -> Text { squeezed(frame_after(edit desk, keys).text()) }
 
 test "the screen shows the rankings that are known, and only the favorite of the others" {
   var desk = circle_desk()
-  screen = type_keys(edit desk, "")
+  screen = press(edit desk, "")
   expect screen.contains("4 Major Haddock B ★ C (A) X Y Asks 2 favors")
   expect screen.contains("1 Mr. Pruitt (A) and won't say more Asks 1 favor ")
   expect screen.contains("A beats ★ 6–1") and screen.contains("your proposal will fail")
@@ -39,58 +32,58 @@ test "the screen shows the rankings that are known, and only the favorite of the
 
 test "the selected item moves, and the forecast follows it" {
   var desk = circle_desk()
-  screen = type_keys(edit desk, right.repeat(5))
+  screen = press(edit desk, right.repeat(5))
   expect desk.sitting.plan.agenda == motions("ABC★") and desk.item == 3
   expect screen.contains("C or ★? 3–1, 3 unknown") and screen.contains("might carry")
-  _ = type_keys(edit desk, "kk" + left + left + down)
+  _ = press(edit desk, "kk" + left + left + down)
   expect desk.sitting.plan.agenda == motions("BAC★") and desk.motion() == :a
 }
 
 test "the clerk says so as soon as the proposal is sure to carry" {
   var desk = circle_desk()
-  expect type_keys(edit desk, "lll1s").contains("your proposal might carry")
-  expect type_keys(edit desk, "5p").contains("your proposal might carry")
-  expect type_keys(edit desk, "2s").contains("your proposal will carry")
+  expect press(edit desk, "lll1s").contains("your proposal might carry")
+  expect press(edit desk, "5p").contains("your proposal might carry")
+  expect press(edit desk, "2s").contains("your proposal will carry")
 }
 
 test "the worth is a range while hidden votes could change it" {
   var desk = circle_desk()
-  expect type_keys(edit desk, "lll").contains("might carry · Worth 0 to 16 points, 0 so far")
-  expect type_keys(edit desk, "5p1s2s").contains("will carry · Worth 12 points, 0 so far")
+  expect press(edit desk, "lll").contains("might carry · Worth 0 to 16 points, 0 so far")
+  expect press(edit desk, "5p1s2s").contains("will carry · Worth 12 points, 0 so far")
 }
 
 test "a member is chosen by number or by Tab" {
   var desk = circle_desk()
-  expect type_keys(edit desk, "7").contains("The vicar.")
-  expect type_keys(edit desk, "\t").contains("▸ 1 Mr. Pruitt")
+  expect press(edit desk, "7").contains("The vicar.")
+  expect press(edit desk, "\t").contains("▸ 1 Mr. Pruitt")
 }
 
 test "d brings out each decoy in turn, and then neither" {
   var desk = circle_desk()
   for agenda in ["X★ABC", "Y★ABC", "★ABC"] {
-    _ = type_keys(edit desk, "jjjjd")
+    _ = press(edit desk, "jjjjd")
     expect desk.sitting.plan.agenda == motions(agenda)
   }
 }
 
 test "sounding out a member shows their ranking" {
   var desk = circle_desk()
-  screen = type_keys(edit desk, "2s")
+  screen = press(edit desk, "2s")
   expect screen.contains("Mrs. Bloom (A) B ★ C X Y") and screen.contains("Soundings ●○")
-  expect type_keys(edit desk, "3s1s").contains("no time to sound out anyone else")
+  expect press(edit desk, "3s1s").contains("no time to sound out anyone else")
 }
 
 test "p makes a deal, and a second p calls it off" {
   var desk = circle_desk()
-  screen = type_keys(edit desk, "5p")
+  screen = press(edit desk, "5p")
   expect screen.contains("Deal: backs ★ for 2 favors") and screen.contains("Favors ●●○○")
-  expect type_keys(edit desk, "p").contains("Favors ●●●●")
-  expect type_keys(edit desk, "7p").contains("Rev. Amory never trades.")
+  expect press(edit desk, "p").contains("Favors ●●●●")
+  expect press(edit desk, "7p").contains("Rev. Amory never trades.")
 }
 
 test "r puts back the agenda and the favors" {
   var desk = circle_desk()
-  _ = type_keys(edit desk, "d5pllllr")
+  _ = press(edit desk, "d5pllllr")
   expect desk.sitting.plan == circle_desk().sitting.plan
 }
 
@@ -98,8 +91,8 @@ test "a debt shows whether the agenda will meet it" {
   var ledger = Ledger.new()
   _ = ledger.settle(deals([(4, "★")]), [false; seats])
   var desk = circle_desk(ledger)
-  expect type_keys(edit desk, "1s2s").contains("Owed a win for B ✗ unmet")
-  expect type_keys(edit desk, "jl").contains("Owed a win for B ✓ met")
+  expect press(edit desk, "1s2s").contains("Owed a win for B ✗ unmet")
+  expect press(edit desk, "jl").contains("Owed a win for B ✓ met")
 }
 
 // The same desk, with all but this member's favorite shuffled in a way that leaves it fair.
@@ -207,7 +200,7 @@ fn check_member_row(line: Str, sitting: Sitting, seat: Seat) {
   meeting = sitting.puzzle.meeting
   plan = sitting.plan
   ranking = meeting.rankings[seat].map(motion => motion.letter)
-  shown = columns(line, 20, 45).replace("(", " ").replace(")", " ").words().list().join(" ")
+  shown = squeezed(columns(line, 20, 45).replace("(", " ").replace(")", " "))
   expect shown
     == if sitting.is_hidden[seat] { "{ranking[0]} and won't say more" } else { ranking.join(" ") }
 
@@ -237,7 +230,7 @@ fn check_member_row(line: Str, sitting: Sitting, seat: Seat) {
 }
 
 fn check_request_row(line: Str, sitting: Sitting) {
-  said = line.replace("╰", "").replace("╯", "").replace("─", "").trim()
+  said = unboxed(line)
   request = sitting.puzzle.request else {
     expect said == ""
     return
@@ -269,10 +262,7 @@ test "all that the desk says is true, and it's in no doubt unless someone is hid
     }
 
     var desk = Desk.new(disputes.for_meeting(seed, 0), sitting)
-    screen = frame_after(edit desk, "j".repeat(rng.below(7))).text()
-    lines = screen.lines()
-    expect not screen.contains("…")
-
+    lines = frame_after(edit desk, "j".repeat(rng.below(7))).text().lines()
     favors = sitting.puzzle.meeting.ledger.favors - model.cost(model.paid_for(sitting.plan))
     expect lines[0].contains("Favors {"●".repeat(favors)}{"○".repeat(4 - favors)} ")
     check_agenda_panel(lines[1..], sitting)
@@ -331,7 +321,7 @@ test "no key drops a deal without saying so, and d says so only then" (seed: u32
 
     was = desk.sitting.plan
     lines = frame_after(edit desk, keys).text().lines()
-    said = lines[21..23].join(" ").words().list().join(" ")
+    said = squeezed(lines[21..23].join(" "))
     now = desk.sitting.plan
     if keys == "d" { expect said == decoy_notice(desk.dispute, was, now) }
 

@@ -3,19 +3,18 @@ import ./dealer { Puzzle, Round }
 import ./disputes { Dispute }
 import ./fixtures { reachable_ledgers }
 import ./model
+import ./screens { draw, smallest, unboxed }
 import ./sitting { Sitting }
 
 // All of the briefing's words, on the smallest screen. A box that's too tall would have a scroll
 // bar.
 fn briefing_for(dispute: Dispute, puzzle: Puzzle) -> Text {
-  var session = ui.Session.new((80, 24))
-  frame = session.render((edit provider) => with ui.View = edit provider {
+  var session = ui.Session.new(smallest)
+  frame = draw(edit session, "", (edit provider) => with ui.View = edit provider {
     _ = briefing(Desk.new(dispute, Sitting.new(puzzle)))
   })
 
-  var text = frame.text()
-  for border in "╭╮╰╯─│".char_list() { text = text.replace("{border}", " ") }
-  text.words().list().join(" ")
+  unboxed(frame.text())
 }
 
 test "a briefing says just what's owed and asked, and by whom, whatever the state of the ledger" {

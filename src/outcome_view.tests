@@ -8,17 +8,16 @@ import ./ledger { Ledger }
 import ./meeting { Meeting, Plan }
 import ./model
 import ./requests { Request }
+import ./screens { draw, smallest, unboxed }
 import ./sitting { Sitting }
 
-// Returns the screen's text, with no borders at the sides and each run of spaces shortened to one.
 fn screen_for(sitting: Sitting) -> Text {
-  var session = ui.Session.new((80, 24))
-  frame = session.render((edit provider) => with ui.View = edit provider {
+  var session = ui.Session.new(smallest)
+  frame = draw(edit session, "", (edit provider) => with ui.View = edit provider {
     show(disputes.for_meeting(0, 0), Record.of(sitting), "Test")
   })
 
-  expect not frame.text().contains("…")
-  frame.text().replace("│", " ").words().list().join(" ")
+  unboxed(frame.text())
 }
 
 // Reads the advice as a player would.

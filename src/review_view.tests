@@ -1,13 +1,13 @@
 import random
 import ./fixtures { arrange, meddle }
 import ./model
+import ./screens { draw, smallest, unboxed }
 
-// The screen's lines, without borders or blank ones, and with each run of spaces shortened to one.
+// The screen's lines, without the blank ones.
 fn lines_for(term: Term) -> List<Text> {
-  var session = ui.Session.new((80, 24))
-  var text = session.render((edit provider) => with ui.View = edit provider { show(term) }).text()
-  for border in "╭╮╰╯─│".char_list() { text = text.replace("{border}", " ") }
-  text.lines().map(line => line.words().list().join(" ")).filter(line => not line.is_empty())
+  var session = ui.Session.new(smallest)
+  frame = draw(edit session, "", (edit provider) => with ui.View = edit provider { show(term) })
+  frame.text().lines().map(unboxed).filter(line => not line.is_empty())
 }
 
 fn in_words(points: Int) -> Text { points.with_noun("point", "points") }

@@ -4,26 +4,17 @@ import ./desk { Desk }
 import ./fixtures { motions }
 import ./members { seats }
 import ./model
+import ./screens { draw, is_cut_short, smallest, squeezed, unboxed }
 import ./voting { Motion, no_deals }
 
-type Player { app: App, session: ui.Session = ui.Session.new((80, 24)) }
+type Player { app: App, session: ui.Session = ui.Session.new(smallest) }
 
 fn Player.screen_after(edit self, keys: Str) -> Text {
-  @session.send_keys(keys, uses_alt: false)
-  @session.render((edit provider) => with ui.View = edit provider { show(edit @app) }).text()
+  draw(edit @session, keys, (edit provider) => with ui.View = edit provider { show(edit @app) })
+    .text()
 }
 
-// Returns the screen's text, with each run of spaces shortened to one.
-fn Player.press(edit self, keys: Str) -> Text {
-  screen = @screen_after(keys)
-
-  // A line that's cut short ends in an ellipsis, which the game's own text never has.
-  expect not screen.contains("…")
-  screen.words().list().join(" ")
-}
-
-// Joins up the sentences that wrap inside a panel.
-fn unboxed(screen: Str) -> Text { screen.replace("│", " ").words().list().join(" ") }
+fn Player.press(edit self, keys: Str) -> Text { squeezed(@screen_after(keys)) }
 
 fn Player.desk(self) -> Desk {
   :desk(desk) = @app.screen else panic("the gavel has fallen")
@@ -96,7 +87,7 @@ fn Player.dialog(edit self) -> Text {
     row[left + 1..left + width].map(char => "{char}").join("")
   })
 
-  inside.join(" ").replace("─", "").words().list().join(" ")
+  unboxed(inside.join(" "))
 }
 
 test "a term can be won from the keyboard" {
@@ -173,10 +164,11 @@ test "the help fits the screen, and keys don't reach the desk behind it" {
 
 test "the help explains requests and c, and needs no scrolling" {
   var player = seated(1)
-  screen = unboxed(player.press("?"))
+  screen = player.press("?")
   expect screen.contains("c Call in a vote that they owe you")
-  expect screen.contains("Grant it in the roll calls for 3 points, and they owe you a vote")
-  expect screen.contains("without breaking your word. Space take the chair q quit ╰")
+  expect unboxed(screen)
+    .contains("Grant it in the roll calls for 3 points, and they owe you a vote")
+  expect screen.contains("without breaking your word. │ │ Space take the chair q quit │ ╰")
 }
 
 test "quitting in the middle of a term asks first" {
@@ -341,7 +333,7 @@ test "a broken promise follows the chair to the next meeting, and to the end of 
   _ = player.press(" 1sp")
   _ = player.sit_through_votes()
   for number in 2..=6 {
-    briefing = player.press(" ").replace("│", "").words().list().join(" ")
+    briefing = unboxed(player.press(" "))
     _ = player.press(" ")
     favorite = player.desk().sitting.puzzle.meeting.rankings[0][0]
     if number > 2 {
@@ -407,7 +399,7 @@ fn random_move(edit rng: random.Rng) -> Text {
 
 // Whom the screen expects to pay a debt: the chair at a later meeting, or the chair's successor.
 fn check_who_owes(screen: Str, is_last: Bool, new_promises: Int) {
-  said = screen.replace("│", " ").lower_ascii().words().list().join(" ")
+  said = unboxed(screen).lower_ascii()
   of_next = said.count("next meeting") + said.count("later meeting")
   expect (of_next, said.count("successor"))
     == if is_last { (0, new_promises) } else { (new_promises, 0) }
@@ -479,16 +471,15 @@ test "a screen of any size can be drawn, and the game waits on one that's too sm
   columns: u8,
   rows: u8,
 ) {
-  var app = App.new(1), session = ui.Session.new((Int(columns), Int(rows)))
-  session.send_keys(" g")
-  _ = session.render((edit provider) => with ui.View = edit provider { show(edit app) })
-  expect (app.screen is :chamber(_)) == (columns >= 80 and rows >= 24)
+  var player = Player { app: App.new(1), session: ui.Session.new((Int(columns), Int(rows))) }
+  _ = player.press(" g")
+  expect (player.app.screen is :chamber(_)) == (columns >= 80 and rows >= 24)
 }
 
 test "a terminal that's too small says so from the start, when the help is open" {
   var player = Player { app: App.new(1), session: ui.Session.new((70, 20)) }
   player.app.dialogs.push(:help)
-  expect player.press("").contains("Please enlarge the terminal.")
+  expect player.press("") == small_notice
 }
 
 const small_notice = "The committee needs a room of at least 80 by 24. Please enlarge the terminal."
@@ -521,8 +512,7 @@ test "too small a terminal shows just the notice, and the game waits as it was" 
   }
 
   player.session.resize((79, 23))
-  _ = player.press("qy")
-  expect player.session.has_quit()
+  expect not is_cut_short(player.press("qy")) and player.session.has_quit()
 }
 
 fn random_keys(edit rng: random.Rng) -> Text {
