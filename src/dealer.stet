@@ -3,7 +3,7 @@ import random { Rng }
 import ./forecast
 import ./ledger { Ledger }
 import ./meeting { Meeting, Plan, could_be, soundings }
-import ./members { Seat, majority, seats }
+import ./members { Seat, majority, nobody, seats }
 import ./requests { Request, Wish }
 import ./solver { Means }
 import ./voting { Agenda, Deals, Motion, Ranking, Rankings, no_deals }
@@ -55,7 +55,6 @@ pub fn Puzzle.checked(
 }
 
 const amendments: List<Motion> = [:a, :b, :c, :d, :e]
-const nobody = [false; seats]
 
 // How many good meetings to pass over for having too few private members. When several members hold
 // grudges, no meeting may have enough.

@@ -1,17 +1,12 @@
+import ./fixtures { deals }
+import ./members { nobody }
 import ./voting { no_deals }
 
-const nobody = [false; seats]
 const everybody = [true; seats]
-
-fn deals_with(chosen: [Seat]) -> Deals {
-  var deals = no_deals
-  for seat in chosen { deals[seat] = :proposal }
-  deals
-}
 
 test "a kept promise brings the favors back" {
   var ledger = Ledger.new()
-  expect ledger.settle(deals_with([2]), everybody)[2] == :promise_made
+  expect ledger.settle(deals([(2, "★")]), everybody)[2] == :promise_made
   expect ledger.favors == 2 and ledger.price(2) is none
   expect ledger.settle(no_deals, everybody)[2] == :promise_kept
   expect ledger == Ledger.new()
@@ -19,7 +14,7 @@ test "a kept promise brings the favors back" {
 
 test "a broken promise is a grudge until amends are made" {
   var ledger = Ledger.new()
-  _ = ledger.settle(deals_with([0]), nobody)
+  _ = ledger.settle(deals([(0, "★")]), nobody)
   expect ledger.settle(no_deals, nobody)[0] == :promise_broken
   expect ledger.settle(no_deals, nobody)[0] == :grudge_continued
   expect ledger.favors == 3 and ledger.price(0) is none
@@ -28,16 +23,16 @@ test "a broken promise is a grudge until amends are made" {
 }
 
 test "deals can take every favor, and no more" {
-  expect Ledger.new().can_afford(deals_with([0, 1, 2]))
-  expect not Ledger.new().can_afford(deals_with([2, 5]))
+  expect Ledger.new().can_afford(deals([(0, "★"), (1, "★"), (2, "★")]))
+  expect not Ledger.new().can_afford(deals([(2, "★"), (5, "★")]))
 }
 
-test "the vicar can't be bought" { expect not Ledger.new().can_afford(deals_with([6])) }
+test "the vicar can't be bought" { expect not Ledger.new().can_afford(deals([(6, "★")])) }
 
 test "a vote that's owed outlasts a kept promise, and a grudge cancels it for good" {
   is_kept = each(true, false)
   var ledger = Ledger.new()
-  _ = ledger.settle(deals_with([2]), nobody, obliged: 2)
+  _ = ledger.settle(deals([(2, "★")]), nobody, obliged: 2)
   expect ledger.owes_vote == [false, false, true, false, false, false, false]
   _ = ledger.settle(no_deals, [is_kept; seats])
   _ = ledger.settle(no_deals, everybody)

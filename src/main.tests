@@ -4,6 +4,7 @@ import sockets { FakeSignals }
 import system { FakeEnv, FakeLog, FakeStdin, FakeStdout }
 import unix { FakeTerminal }
 import extra/tui
+import ./screens { ctrl_c, whole_term }
 
 with Env = FakeEnv.new(),
   Log = FakeLog.new(),
@@ -23,7 +24,7 @@ test "q quits, and the terminal is put back" {
 
 test "Ctrl-C isn't a success" {
   run_as_written()
-  Stdin.after(1s, "\x03")
+  Stdin.after(1s, ctrl_c)
   expect main() == 130
 }
 
@@ -93,8 +94,6 @@ fn play(keys: Str) -> (u8, Text) {
   (code, left_on_terminal())
 }
 
-const ctrl_c = "\x03"
-
 test "Ctrl-C leaves a random term's number, which deals it again" {
   run_as_written()
   Stdin.after(1s, "  ")
@@ -116,9 +115,6 @@ test "y and Ctrl-C leave the term's number" with Env = FakeEnv { arguments: ["--
   (Terminal.columns, Terminal.rows) = (40, 10)
   expect play("qqy") == (0, line)
 }
-
-// From the first briefing to the minute book, on the agendas as dealt.
-const whole_term = (" g" + "l".repeat(12) + " ").repeat(6)
 
 test "q after the score leaves the term's number, and after n it's the new term's" {
   set_time_limit(120s)

@@ -6,6 +6,9 @@ pub const majority = 4
 // A member's position at the table, for arrays that have an item for each member.
 pub type Seat = Int where 0 <= it < seats
 
+// For an array that marks some of the members.
+pub const nobody = [false; seats]
+
 // What a vote costs, in favors.
 pub type Price = Int where 1 <= it <= 3
 

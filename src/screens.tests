@@ -1,4 +1,4 @@
-// How every test draws a screen and reads its text.
+// How every test types keys, draws a screen and reads its text.
 import extra/term_ui as ui
 import extra/tui { Frame }
 
@@ -6,6 +6,10 @@ pub const up = "\x1b[A"
 pub const down = "\x1b[B"
 pub const right = "\x1b[C"
 pub const left = "\x1b[D"
+pub const ctrl_c = "\x03"
+
+// From the first briefing to the minute book, on the agendas as dealt.
+pub const whole_term = (" g" + "l".repeat(12) + " ").repeat(6)
 
 pub const smallest: (Int, Int) = (80, 24)
 

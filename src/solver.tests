@@ -1,10 +1,8 @@
 import random
 import ./fixtures { circle_meeting, motions, rankings }
-import ./members { Seat }
+import ./members { Seat, nobody }
 import ./model
 import ./requests { Wish }
-
-const nobody = [false; seats]
 
 fn orders(items: [Motion]) -> List<List<Motion>> {
   if items.is_empty() { return [[]] }

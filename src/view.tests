@@ -4,7 +4,7 @@ import ./desk { Desk }
 import ./fixtures { motions }
 import ./members { seats }
 import ./model
-import ./screens { draw, is_cut_short, smallest, squeezed, unboxed }
+import ./screens { draw, is_cut_short, smallest, squeezed, unboxed, whole_term }
 import ./voting { Motion, no_deals }
 
 type Player { app: App, session: ui.Session = ui.Session.new(smallest) }
@@ -256,7 +256,7 @@ test "on every screen, q asks first until the player has seen the term's score a
   keys = each("q", "?q")
 
   // This plays a term, reads a meeting's minutes, and begins another term.
-  for key in (" g" + "l".repeat(12) + " ").repeat(6).char_list() + "6lllll n g".char_list() {
+  for key in (whole_term + "6lllll n g").char_list() {
     screen = player.press("{key}")
     if screen.contains("You carried") and screen.contains("Term 1 ") { has_seen_score = true }
     if screen.contains("You propose:") { has_seen_score = false }
