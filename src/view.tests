@@ -1,97 +1,24 @@
 // These tests play whole terms by key, on the smallest screen unless they say otherwise.
 import random
-import ./desk { Desk }
 import ./fixtures { motions }
 import ./members { seats }
 import ./model
+import ./play/player { Player, briefed, check_who_owes, owed_a_vote_by_pruitt, random_move, seated }
 import ./screens { draw, is_cut_short, smallest, squeezed, unboxed, whole_term }
 import ./voting { Motion, no_deals }
-
-type Player { app: App, session: ui.Session = ui.Session.new(smallest) }
-
-fn Player.screen_after(edit self, keys: Str) -> Text {
-  draw(edit @session, keys, (edit provider) => with ui.View = edit provider { show(edit @app) })
-    .text()
-}
-
-fn Player.press(edit self, keys: Str) -> Text { squeezed(@screen_after(keys)) }
-
-fn Player.desk(self) -> Desk {
-  :desk(desk) = @app.screen else panic("the gavel has fallen")
-  desk
-}
-
-fn Player.select(edit self, position: Int?) {
-  _ = @press("k".repeat(7) + "j".repeat(position else panic("it isn't on the agenda")))
-}
-
-// Brings out any decoy that's in this agenda, and puts the items in its order.
-fn Player.arrange(edit self, agenda: [Motion]) {
-  while not agenda.all(motion => @desk().sitting.plan.agenda.has(motion)) { _ = @press("d") }
-
-  for motion in agenda {
-    @select(@desk().sitting.plan.agenda.find(motion))
-    _ = @press("l".repeat(7))
-  }
-}
-
-fn Player.enter_solution(edit self) {
-  solution = @desk().sitting.puzzle.solution
-  @arrange(solution.agenda)
-  for seat in 0..seats {
-    backed = solution.deals[seat] else continue
-    @select(solution.agenda.find(backed))
-    _ = @press("{seat + 1}sp")
-  }
-}
 
 // Calls the motion first, with one that beats it next, so that it wins no roll call.
 fn Player.bury(edit self, motion: Motion) {
   meeting = @desk().sitting.puzzle.meeting
   rival = meeting.dealt.first_where(other => model.votes_for(meeting, no_deals, motion, other) <= 3)
   for item in [motion, rival else panic("majorities run in circles")] {
-    @select(@desk().sitting.plan.agenda.find(item))
+    @select(item)
     _ = @press("h".repeat(7))
   }
 }
 
-// Returns the outcome's screen.
-fn Player.sit_through_votes(edit self) -> Text {
-  var screen = @press("g")
-  while @app.screen is :chamber(_) { screen = @press(" ") }
-  screen
-}
-
-// From a briefing, makes these moves, bangs the gavel, and goes on to what follows.
-fn Player.hold_meeting(edit self, moves: Str) {
-  _ = @press(" " + moves)
-  _ = @sit_through_votes()
-  _ = @press(" ")
-}
-
-fn Player.pass_meetings(edit self, count: Int) {
-  for _ in 0..count { @hold_meeting("") }
-}
-
-// The title and the words of the box that's open, without the screen around it.
-fn Player.dialog(edit self) -> Text {
-  rows = @screen_after("").lines().map(line => line.char_list())
-
-  // Panels begin at the screen's left edge, and a box doesn't.
-  top = rows.find_where(row => row.find_last_where(char => char == '╭') is some(at) and at > 0)
-    else panic("no box is open")
-  left = rows[top].find_last_where(char => char == '╭') else panic("it has a corner")
-  width = rows[top][left..].find('╮') else panic("it has another")
-  height = rows[top..].find_where(row => row[left] == '╰') else panic("it has a bottom")
-  inside = rows[top..top + height].map(row => {
-    row[left + 1..left + width].map(char => "{char}").join("")
-  })
-
-  unboxed(inside.join(" "))
-}
-
 test "a term can be won from the keyboard" {
-  var player = Player { app: App.new(each(1, 2, 3)) }, screen = ""
+  var player = briefed(each(1, 2, 3)), screen = ""
   player.session.resize(each((80, 24), (80, 40), (120, 24), (200, 60)))
   for number in 1..=6 {
     expect player.press("").contains("You propose:")
@@ -106,8 +33,7 @@ test "a term can be won from the keyboard" {
 }
 
 test "a defeat shows a way that would have won" {
-  var player = Player { app: App.new(1) }
-  _ = player.press(" ")
+  var player = seated(1)
   order = player.desk().sitting.puzzle.solution.agenda.map(motion => motion.letter).join(" ")
   outcome = unboxed(player.sit_through_votes())
   expect outcome.contains("Defeated")
@@ -117,18 +43,9 @@ test "a defeat shows a way that would have won" {
   expect player.press("h").contains("Roll call 3 of 3")
 }
 
-// Each meeting's result and points, as the minute book gives them.
-fn Player.minute_book(edit self) -> List<Text> {
-  @screen_after("").lines().filter_map(line => {
-    words = line.words().list()
-    fate = try words.first_where(word => word == "Carried" or word == "Defeated")
-    "{fate} {words[words.size - 3]}"
-  })
-}
-
 test "the end of the term gives the points for a meeting that was carried" {
-  var player = Player { app: App.new(1) }
-  _ = player.press(" jjjhh")
+  var player = seated(1)
+  _ = player.press("jjjhh")
   expect player.desk().sitting.plan.agenda == [:c, :b, :a, :proposal]
   player.hold_meeting("")
   player.pass_meetings(5)
@@ -138,7 +55,7 @@ test "the end of the term gives the points for a meeting that was carried" {
 }
 
 test "the end of the term gives the points that a broken promise lost" {
-  var player = Player { app: App.new(1) }
+  var player = briefed(1)
   player.hold_meeting("2p")
   player.pass_meetings(5)
   expect player.minute_book() == [0, -4, 0, 0, 0, 0].map(points => "Defeated {points}")
@@ -146,7 +63,7 @@ test "the end of the term gives the points that a broken promise lost" {
 }
 
 test "after the term, its minutes can be read and another begun" {
-  var player = Player { app: App.new(1) }
+  var player = briefed(1)
   player.pass_meetings(6)
   expect player.press("").contains("You carried 0 of 6 proposals, for 0 points.")
   screen = player.press("2")
@@ -156,8 +73,8 @@ test "after the term, its minutes can be read and another begun" {
 }
 
 test "the help fits the screen, and keys don't reach the desk behind it" {
-  var player = Player { app: App.new(1) }
-  screen = player.press(" ?g")
+  var player = seated(1)
+  screen = player.press("?g")
   expect screen.contains("Hardly anyone") and screen.contains("take the chair")
   expect not player.press("?").contains("Hardly anyone") and player.app.screen is :desk(_)
 }
@@ -172,8 +89,8 @@ test "the help explains requests and c, and needs no scrolling" {
 }
 
 test "quitting in the middle of a term asks first" {
-  var player = Player { app: App.new(1) }
-  expect player.press(" q").contains("Resign the chair?")
+  var player = seated(1)
+  expect player.press("q").contains("Resign the chair?")
   expect not player.press("n").contains("Resign") and not player.session.has_quit()
   _ = player.press("qy")
   expect player.session.has_quit()
@@ -193,7 +110,7 @@ test "another q leaves the question as it is, and one n closes it" {
 
 test "the question before quitting gives the term's number, and says what it's for" {
   (seed, option) = each<(u32, Text)>((1, "--seed 1 "), (4_294_967_295, "--seed 4294967295 "))
-  var player = Player { app: App.new(seed) }
+  var player = briefed(seed)
   desk = player.press(" ")
   expect player.press("q").contains(option)
   expect player.dialog().contains("you can play it again from its start")
@@ -206,14 +123,14 @@ fn number_on(screen: Str) -> u32? {
 }
 
 test "the number that's given on quitting plays a term that was begun with n again" {
-  var player = Player { app: App.new(1) }
+  var player = briefed(1)
   player.pass_meetings(6)
   Random.below.answer_next(654_321)
   opening = player.press("n")
   player.pass_meetings(each(0, 5))
 
   number = number_on(player.press(each("q", "?q", " q", " gq"))) else panic("there's no number")
-  var again = Player { app: App.new(number) }
+  var again = briefed(number)
   expect number == 654_321 and again.press("") == opening
   again.pass_meetings(player.app.term.records.size)
   expect again.app.term == player.app.term
@@ -221,7 +138,7 @@ test "the number that's given on quitting plays a term that was begun with n aga
 
 test "on a terminal that's too small, the question shows how to resign, and no false number" {
   seed = each<u32>(1, 999_999, 4_294_967_295)
-  var player = Player { app: App.new(seed) }
+  var player = briefed(seed)
   _ = player.press("q")
   for columns in [8, 10, 12, 13, 14, 16, 20, 21, 40, 79, 80, 200] {
     for rows in 3..=24 {
@@ -238,7 +155,7 @@ test "on a terminal that's too small, the question shows how to resign, and no f
 }
 
 test "quitting during the last meeting's roll calls asks first" {
-  var player = Player { app: App.new(1) }
+  var player = briefed(1)
   player.pass_meetings(5)
   expect player.press(" g").contains("Meeting 6 of 6")
   expect player.press("q").contains("Resign the chair?") and not player.session.has_quit()
@@ -252,7 +169,7 @@ fn Player.would_quit(self, keys: Str) -> Bool {
 }
 
 test "on every screen, q asks first until the player has seen the term's score and number" {
-  var player = Player { app: App.new(1) }, has_seen_score = false
+  var player = briefed(1), has_seen_score = false
   keys = each("q", "?q")
 
   // This plays a term, reads a meeting's minutes, and begins another term.
@@ -276,7 +193,7 @@ fn any_key(edit rng: random.Rng) -> Text {
 }
 
 test "whatever keys are pressed, only y at the question ends an unfinished term" (seed: u32) {
-  var rng = random.new(seed), player = Player { app: App.new(6) }, is_asked = false
+  var rng = random.new(seed), player = briefed(6), is_asked = false
   for _ in 0..100 {
     size = rng.choice([(80, 24), (120, 40), (40, 10), (8, 3)]) else panic("there are sizes")
     player.session.resize(size)
@@ -297,13 +214,13 @@ test "whatever keys are pressed, only y at the question ends an unfinished term"
 }
 
 test "q works while the help or a briefing is open" {
-  var player = Player { app: App.new(1) }
+  var player = briefed(1)
   expect player.press(each("q", " ?q")).contains("Resign the chair?")
 }
 
 test "a briefing says who has come to collect" {
-  var player = Player { app: App.new(1) }
-  _ = player.press(" 1sp")
+  var player = seated(1)
+  _ = player.press("1sp")
   expect player.sit_through_votes().contains("Mr. Pruitt expects your support")
   briefing = player.press(" ")
   favorite = player.desk().sitting.puzzle.meeting.rankings[0][0]
@@ -311,7 +228,7 @@ test "a briefing says who has come to collect" {
 }
 
 test "a briefing names the favorite of the member who was promised, and not another's" {
-  var player = Player { app: App.new(1) }
+  var player = briefed(1)
   player.hold_meeting("4p")
   expect player.dialog()
     .contains("You promised Major Haddock that their favorite, A, would win a roll call today.")
@@ -319,7 +236,7 @@ test "a briefing names the favorite of the member who was promised, and not anot
 }
 
 test "a briefing names the favorite of the member who bears a grudge, and not another's" {
-  var player = Player { app: App.new(1) }
+  var player = briefed(1)
   player.hold_meeting("2p")
   player.pass_meetings(1)
   expect player.dialog().contains(
@@ -329,8 +246,8 @@ test "a briefing names the favorite of the member who bears a grudge, and not an
 }
 
 test "a broken promise follows the chair to the next meeting, and to the end of the term" {
-  var player = Player { app: App.new(1) }
-  _ = player.press(" 1sp")
+  var player = seated(1)
+  _ = player.press("1sp")
   _ = player.sit_through_votes()
   for number in 2..=6 {
     briefing = unboxed(player.press(" "))
@@ -350,7 +267,7 @@ test "a broken promise follows the chair to the next meeting, and to the end of 
 }
 
 test "a promise at the last meeting is left to the chair's successor" {
-  var player = Player { app: App.new(1) }
+  var player = briefed(1)
   for _ in 0..5 {
     expect not player.dialog().contains("successor")
     player.pass_meetings(1)
@@ -375,7 +292,7 @@ const left_to_successor =
   "A promise made today is left to your successor, and its favors won't come back."
 
 test "a promise at the fifth meeting falls due at the last" {
-  var player = Player { app: App.new(1) }
+  var player = briefed(1)
   player.pass_meetings(4)
   expect player.press(" 1p").contains("will win a roll call at the next meeting.")
   expect player.sit_through_votes().contains("Mr. Pruitt expects your support at the next meeting.")
@@ -390,24 +307,9 @@ test "a promise at the fifth meeting falls due at the last" {
   expect briefing.contains(left_to_successor)
 }
 
-// A few keys for the desk, which often make a deal.
-fn random_move(edit rng: random.Rng) -> Text {
-  member = rng.between(1, seats)
-  rng.choice<Text>(["j", "l", "h", "d", "{member}p", "{member}sp", "j{member}sp"])
-    else panic("there are moves")
-}
-
-// Whom the screen expects to pay a debt: the chair at a later meeting, or the chair's successor.
-fn check_who_owes(screen: Str, is_last: Bool, new_promises: Int) {
-  said = unboxed(screen).lower_ascii()
-  of_next = said.count("next meeting") + said.count("later meeting")
-  expect (of_next, said.count("successor"))
-    == if is_last { (0, new_promises) } else { (new_promises, 0) }
-}
-
 test "a promise is said to be for the next meeting just when one is then held" (seed: u32) {
   set_time_limit(120s)
-  var rng = random.new(seed), player = Player { app: App.new(seed) }, outcomes = List<Text>()
+  var rng = random.new(seed), player = briefed(seed), outcomes = List<Text>()
   while player.app.screen is :desk(_) {
     briefing = player.dialog()
 
@@ -450,11 +352,11 @@ test "a promise is said to be for the next meeting just when one is then held" (
 test "the desk has the rankings that the term's number gives" {
   seed = each<u32>(1, 2)
   opened = term.Term.new(seed).open_meeting() else panic("the term has just begun")
-  expect Player { app: App.new(seed) }.desk().sitting.puzzle == opened.puzzle
+  expect briefed(seed).desk().sitting.puzzle == opened.puzzle
 }
 
 test "the minutes that are read after the term are those of the meeting that was chosen" {
-  var player = Player { app: App.new(1) }
+  var player = briefed(1)
   player.pass_meetings(6)
   index = each(0..6)
   _ = player.press("{index + 1}")
@@ -462,7 +364,7 @@ test "the minutes that are read after the term are those of the meeting that was
 }
 
 test "no keys make it panic or cut a line short" (seed: u32, choices: List<u8>) {
-  var player = Player { app: App.new(seed) }
+  var player = briefed(seed)
   keys = "jjkhlld1234567sspppccr?g      "
   for choice in choices.first_items(60) { _ = player.press("{Char(keys[choice % keys.size])}") }
 }
@@ -477,7 +379,8 @@ test "a screen of any size can be drawn, and the game waits on one that's too sm
 }
 
 test "a terminal that's too small says so from the start, when the help is open" {
-  var player = Player { app: App.new(1), session: ui.Session.new((70, 20)) }
+  var player = briefed(1)
+  player.session.resize((70, 20))
   player.app.dialogs.push(:help)
   expect player.press("") == small_notice
 }
@@ -485,7 +388,7 @@ test "a terminal that's too small says so from the start, when the help is open"
 const small_notice = "The committee needs a room of at least 80 by 24. Please enlarge the terminal."
 
 test "too small a terminal shows just the notice, and the game waits as it was" (seed: u32) {
-  var rng = random.new(seed), player = Player { app: App.new(1) }
+  var rng = random.new(seed), player = briefed(1)
   for _ in 0..8 {
     player.session.resize((80, 24))
     _ = player.press(random_keys(edit rng))
@@ -521,7 +424,7 @@ fn random_keys(edit rng: random.Rng) -> Text {
 }
 
 test "the briefing gives a request, and the desk keeps it in view with the clerk's forecast" {
-  var player = Player { app: App.new(11) }
+  var player = briefed(11)
   expect player.dialog().contains(
     "One expects A to win handsomely.” Lady Thistle asks that A win a roll call with at least five votes."
   )
@@ -535,41 +438,28 @@ test "the briefing gives a request, and the desk keeps it in view with the clerk
   expect player.press("g   ").contains("A wins 5–2, and goes on to face B.")
 }
 
-// From the desk, calls this agenda, and returns the outcome's screen.
-fn Player.call(edit self, agenda: Str) -> Text {
-  @arrange(motions(agenda))
-  unboxed(@sit_through_votes())
-}
-
-// At the desk of a term's first meeting.
-fn seated(seed: u32) -> Player {
-  var player = Player { app: App.new(seed) }
-  _ = player.press(" ")
-  player
-}
-
 test "granting a request scores 3, and missing it brings advice that grants it" {
-  var player = Player { app: App.new(6) }, other = seated(6)
+  var player = briefed(6), other = seated(6)
   expect player.dialog().contains("Mr. Pruitt asks that A win the first roll call.")
   _ = player.press(" ")
-  granted = player.call("XACB★")
+  granted = player.play_agenda("XACB★")
   expect granted.contains("10 for carrying, 6 for what you didn't use, 3 for the request.")
   expect granted.contains("Mr. Pruitt had their request granted, and owes you a vote.")
   expect not granted.contains("You could have")
 
-  missed = other.call("CAB★")
+  missed = other.play_agenda("CAB★")
   expect missed.contains("Points: 10 for carrying, 6 for what you didn't use.")
   expect missed.contains("Mr. Pruitt didn't have their request granted, and lets it go.")
   expect missed.contains(
     "won and granted the request, with a clear conscience, by calling A X C B ★."
   )
   other = seated(6)
-  expect other.call("AXCB★") == granted
+  expect other.play_agenda("AXCB★") == granted
 }
 
 test "a request can be granted in a defeat, and the minutes say so" {
   var player = seated(6)
-  outcome = player.call("XA★BC")
+  outcome = player.play_agenda("XA★BC")
   expect outcome.contains("Resolved: C ") and outcome.contains("Points: 3 for the request.")
   _ = player.press(" ")
   player.pass_meetings(5)
@@ -581,16 +471,10 @@ test "a request can be granted in a defeat, and the minutes say so" {
 
 test "a member whose request was granted doesn't ask again while they owe the vote" {
   var player = seated(5)
-  expect player.call("ACBY★").contains("Mrs. Bloom had their request granted")
+  expect player.play_agenda("ACBY★").contains("Mrs. Bloom had their request granted")
   expect player.app.term.points() == 19
   _ = player.press(" ")
   expect player.dialog().contains("Dr. Okafor asks that no motion win more than one roll call.")
-}
-
-// Selects the motion with this letter, and then presses the keys.
-fn Player.press_on(edit self, letter: Str, keys: Str) -> Text {
-  @select(@desk().sitting.plan.agenda.find(motions(letter)[0]))
-  @press(keys)
 }
 
 // The keys are refused for this reason, and change nothing.
@@ -599,16 +483,8 @@ fn Player.expect_refusal(edit self, letter: Str, keys: Str, reason: Str) {
   expect @press_on(letter, keys).contains(reason) and @desk().sitting == before
 }
 
-// At the desk of term 6's second meeting, with Mr. Pruitt's request granted at the first.
-fn owed_by_pruitt() -> Player {
-  var player = seated(6)
-  _ = player.call("XACB★")
-  _ = player.press("  ")
-  player
-}
-
 test "a vote that's owed can be called in once, and takes no favors" {
-  var player = owed_by_pruitt()
+  var player = owed_a_vote_by_pruitt()
   desk = player.press("")
   expect desk.contains("won't say more Owes a vote (c); asks 1 favor") and desk.count("Owes") == 1
   expect desk.contains("Mrs. Bloom asks that a decoy win a roll call")
@@ -632,7 +508,7 @@ test "a vote that's owed can be called in once, and takes no favors" {
 }
 
 test "a vote that's called off is still owed, and lasts to the end of the term" {
-  var player = owed_by_pruitt()
+  var player = owed_a_vote_by_pruitt()
   _ = player.press("1s")
   for (letter, keys) in [("X", "d"), ("A", "r"), ("A", "c")] {
     if letter == "X" { _ = player.press("d") }
@@ -663,8 +539,7 @@ test "a vote that's called off is still owed, and lasts to the end of the term" 
 fn indebted_both_ways() -> Player {
   var player = seated(6)
   _ = player.press_on("★", "1sp")
-  _ = player.call("XACB★")
-  _ = player.press("  ")
+  player.play_to_next_desk("XACB★")
   player
 }
 
@@ -684,7 +559,7 @@ test "a vote can't be called in until the member has had the support that they'r
 
 test "a grudge cancels a vote for good" {
   var player = indebted_both_ways()
-  outcome = player.call("DC★AB")
+  outcome = player.play_agenda("DC★AB")
   expect outcome.contains("Mr. Pruitt was promised a win for D, and now holds a grudge.")
   expect outcome.contains("Mr. Pruitt no longer owes you a vote.")
   expect not player.press("  ").contains("Owes")
@@ -708,12 +583,6 @@ fn Player.worth_of(edit self, agenda: Str) -> Text {
   @worth()
 }
 
-// From the desk, calls this agenda, and goes on to the next meeting's desk.
-fn Player.call_and_go_on(edit self, agenda: Str) {
-  _ = @call(agenda)
-  _ = @press("  ")
-}
-
 test "the worth is there when a meeting opens, and keeps up with every move" {
   var player = seated(6)
   expect player.worth() == "Worth 0 points, 0 so far"
@@ -732,13 +601,13 @@ test "the worth is there when a meeting opens, and keeps up with every move" {
 test "the worth counts a broken promise, but no favor that comes back and no grudge that ends" {
   var player = seated(6)
   _ = player.press_on("★", "2s5s1p")
-  player.call_and_go_on("XACB★")
+  player.play_to_next_desk("XACB★")
   _ = player.press("6s7s")
   expect player.worth_of("CABDY★") == "Worth 16 points, 16 so far"
   _ = player.press("r")
   expect player.worth_of("DC★AB") == "Worth -4 points, 16 so far"
 
-  player.call_and_go_on("DC★AB")
+  player.play_to_next_desk("DC★AB")
   expect player.press("2s5s").contains("Grudge till a win for A ✓ met")
   expect player.worth() == "Worth 0 points, 12 so far"
 }
@@ -746,7 +615,7 @@ test "the worth counts a broken promise, but no favor that comes back and no gru
 test "a vote that's called in takes nothing from the worth, and a promise does" {
   var player = seated(6)
   _ = player.press("2s5s")
-  player.call_and_go_on("XACB★")
+  player.play_to_next_desk("XACB★")
   _ = player.press("1s3s")
   expect player.worth_of("DBCA★") == "Worth 0 points, 17 so far"
   _ = player.press_on("A", "1c")
@@ -766,7 +635,7 @@ test "a sounding takes a point from the worth" {
 }
 
 test "promises at the last meeting take their favors from the worth" {
-  var player = Player { app: App.new(1) }
+  var player = briefed(1)
   player.pass_meetings(5)
   _ = player.press(" 2s3s")
   player.arrange(motions("CDEAB★"))
@@ -777,7 +646,7 @@ test "promises at the last meeting take their favors from the worth" {
 }
 
 test "the total so far may be negative, and starts again with a new term" {
-  var player = Player { app: App.new(1) }
+  var player = briefed(1)
   player.hold_meeting("2p")
   player.pass_meetings(1)
   _ = player.press(" ")
@@ -808,11 +677,6 @@ test "the agenda as dealt won't grant the request, even if the clerk can't count
   expect desk.contains("that A win two or more roll calls ✗ won't be granted")
 }
 
-// The two rows above the keys, at the desk.
-fn Player.notice_after(edit self, keys: Str) -> Text {
-  unboxed(@screen_after(keys).lines()[21..23].join(" "))
-}
-
 test "d says that the deals for the decoy that left are off" {
   var player = seated(6)
   expect player.notice_after("d1p3pd")
@@ -830,14 +694,14 @@ test "d keeps a deal for another motion, and doesn't say that it's off" {
 }
 
 test "d says that a vote that was called in for the decoy is off, and it's still owed" {
-  var player = owed_by_pruitt()
+  var player = owed_a_vote_by_pruitt()
   expect player.notice_after("1sd1cd").ends_with("”. Your deal for X is off.")
   expect player.press("").contains("Owes a vote (c); asks 1 favor")
 }
 
 test "the minute book has what the desk said of each meeting, and of those before it" (seed: u32) {
   set_time_limit(120s)
-  var rng = random.new(seed), player = Player { app: App.new(seed) }, said = List<Text>()
+  var rng = random.new(seed), player = briefed(seed), said = List<Text>()
   for _ in 0..6 {
     _ = player.press(" ")
     if rng.chance(0.5) { player.enter_solution() }
