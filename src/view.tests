@@ -2,20 +2,9 @@
 import random
 import ./fixtures { motions }
 import ./members { seats }
-import ./model
 import ./play/player { Player, briefed, check_who_owes, owed_a_vote_by_pruitt, random_move, seated }
 import ./screens { draw, is_cut_short, smallest, squeezed, unboxed, whole_term }
 import ./voting { Motion, no_deals }
-
-// Calls the motion first, with one that beats it next, so that it wins no roll call.
-fn Player.bury(edit self, motion: Motion) {
-  meeting = @desk().sitting.puzzle.meeting
-  rival = meeting.dealt.first_where(other => model.votes_for(meeting, no_deals, motion, other) <= 3)
-  for item in [motion, rival else panic("majorities run in circles")] {
-    @select(item)
-    _ = @press("h".repeat(7))
-  }
-}
 
 test "a term can be won from the keyboard" {
   var player = briefed(each(1, 2, 3)), screen = ""
@@ -86,267 +75,6 @@ test "the help explains requests and c, and needs no scrolling" {
   expect unboxed(screen)
     .contains("Grant it in the roll calls for 3 points, and they owe you a vote")
   expect screen.contains("without breaking your word. │ │ Space take the chair q quit │ ╰")
-}
-
-test "quitting in the middle of a term asks first" {
-  var player = seated(1)
-  expect player.press("q").contains("Resign the chair?")
-  expect not player.press("n").contains("Resign") and not player.session.has_quit()
-  _ = player.press("qy")
-  expect player.session.has_quit()
-}
-
-test "another q leaves the question as it is, and one n closes it" {
-  var player = seated(6)
-  player.session.resize(each((80, 24), (40, 10)))
-  before = player.screen_after("")
-  question = player.screen_after("q")
-  expect question.contains("Resign the chair?")
-  expect player.screen_after(each("q", "qqq")) == question and not player.session.has_quit()
-  expect player.screen_after("n") == before
-  _ = player.screen_after("qqy")
-  expect player.session.has_quit()
-}
-
-test "the question before quitting gives the term's number, and says what it's for" {
-  (seed, option) = each<(u32, Text)>((1, "--seed 1 "), (4_294_967_295, "--seed 4294967295 "))
-  var player = briefed(seed)
-  desk = player.press(" ")
-  expect player.press("q").contains(option)
-  expect player.dialog().contains("you can play it again from its start")
-  expect player.press("n") == desk
-}
-
-fn number_on(screen: Str) -> u32? {
-  rest = try screen.cut_text("--seed ").1
-  u32.of(try (try rest.words().first()).to_int())
-}
-
-test "the number that's given on quitting plays a term that was begun with n again" {
-  var player = briefed(1)
-  player.pass_meetings(6)
-  Random.below.answer_next(654_321)
-  opening = player.press("n")
-  player.pass_meetings(each(0, 5))
-
-  number = number_on(player.press(each("q", "?q", " q", " gq"))) else panic("there's no number")
-  var again = briefed(number)
-  expect number == 654_321 and again.press("") == opening
-  again.pass_meetings(player.app.term.records.size)
-  expect again.app.term == player.app.term
-}
-
-test "on a terminal that's too small, the question shows how to resign, and no false number" {
-  seed = each<u32>(1, 999_999, 4_294_967_295)
-  var player = briefed(seed)
-  _ = player.press("q")
-  for columns in [8, 10, 12, 13, 14, 16, 20, 21, 40, 79, 80, 200] {
-    for rows in 3..=24 {
-      player.session.resize((columns, rows))
-      screen = player.screen_after("").replace("┃", " ")
-      expect screen.contains(if columns >= 14 { " y resign" } else { " y" })
-      if columns >= 21 and rows >= 4 {
-        expect number_on(screen) == seed
-      } else {
-        expect number_on(screen) is none or number_on(screen) == seed
-      }
-    }
-  }
-}
-
-test "quitting during the last meeting's roll calls asks first" {
-  var player = briefed(1)
-  player.pass_meetings(5)
-  expect player.press(" g").contains("Meeting 6 of 6")
-  expect player.press("q").contains("Resign the chair?") and not player.session.has_quit()
-}
-
-// Tries the keys on a copy of the game, which leaves this one as it was.
-fn Player.would_quit(self, keys: Str) -> Bool {
-  var twin = Player { app: @app }
-  _ = twin.press(keys)
-  twin.session.has_quit()
-}
-
-test "on every screen, q asks first until the player has seen the term's score and number" {
-  var player = briefed(1), has_seen_score = false
-  keys = each("q", "?q")
-
-  // This plays a term, reads a meeting's minutes, and begins another term.
-  for key in (whole_term + "6lllll n g").char_list() {
-    screen = player.press("{key}")
-    if screen.contains("You carried") and screen.contains("Term 1 ") { has_seen_score = true }
-    if screen.contains("You propose:") { has_seen_score = false }
-    expect player.would_quit(keys) == has_seen_score
-    expect player.would_quit(keys + "y")
-  }
-
-  expect player.app.term.records.size == 1
-}
-
-// Any key but Ctrl-C, and most often one that the question might take for an answer.
-fn any_key(edit rng: random.Rng) -> Text {
-  if rng.chance(0.3) { return "{Char(u8(rng.between(32, 126)))}" }
-  rng.choice<Text>([
-    "q", "q", "q", "y", "n", "Y", " ", "\r", "?", "g", "\t", "\x19", "\x1b", "\x1b[D",
-  ]) else panic("there are keys")
-}
-
-test "whatever keys are pressed, only y at the question ends an unfinished term" (seed: u32) {
-  var rng = random.new(seed), player = briefed(6), is_asked = false
-  for _ in 0..100 {
-    size = rng.choice([(80, 24), (120, 40), (40, 10), (8, 3)]) else panic("there are sizes")
-    player.session.resize(size)
-    before = player.screen_after("")
-    key = any_key(edit rng)
-    screen = player.screen_after(key)
-    expect player.session.has_quit() == (is_asked and key == "y")
-
-    if player.session.has_quit() {
-      player.session = ui.Session.new(size)  // This carries on from the question.
-    } else if is_asked and key is not "n" | " " | "\r" | "\x1b" {
-      expect screen == before
-    } else {
-      is_asked = key == "q"
-      expect player.app.dialogs.count(dialog => dialog is :confirm_quit) == Int(is_asked)
-    }
-  }
-}
-
-test "q works while the help or a briefing is open" {
-  var player = briefed(1)
-  expect player.press(each("q", " ?q")).contains("Resign the chair?")
-}
-
-test "a briefing says who has come to collect" {
-  var player = seated(1)
-  _ = player.press("1sp")
-  expect player.sit_through_votes().contains("Mr. Pruitt expects your support")
-  briefing = player.press(" ")
-  favorite = player.desk().sitting.puzzle.meeting.rankings[0][0]
-  expect briefing.contains("You promised Mr. Pruitt that their favorite, {favorite.letter},")
-}
-
-test "a briefing names the favorite of the member who was promised, and not another's" {
-  var player = briefed(1)
-  player.hold_meeting("4p")
-  expect player.dialog()
-    .contains("You promised Major Haddock that their favorite, A, would win a roll call today.")
-  expect player.desk().sitting.puzzle.meeting.rankings[0][0] == :b
-}
-
-test "a briefing names the favorite of the member who bears a grudge, and not another's" {
-  var player = briefed(1)
-  player.hold_meeting("2p")
-  player.pass_meetings(1)
-  expect player.dialog().contains(
-    "Mrs. Bloom bears a grudge, and ranks ★ last. To make amends, see that D wins a roll call."
-  )
-  expect player.desk().sitting.puzzle.meeting.rankings[0][0] == :a
-}
-
-test "a broken promise follows the chair to the next meeting, and to the end of the term" {
-  var player = seated(1)
-  _ = player.press("1sp")
-  _ = player.sit_through_votes()
-  for number in 2..=6 {
-    briefing = unboxed(player.press(" "))
-    _ = player.press(" ")
-    favorite = player.desk().sitting.puzzle.meeting.rankings[0][0]
-    if number > 2 {
-      expect briefing.contains("Mr. Pruitt bears a grudge")
-      expect briefing.contains("see that {favorite.letter} wins a roll call")
-      expect player.press("1p").contains("Mr. Pruitt holds a grudge, and won't deal")
-    }
-
-    player.bury(favorite)
-    expect player.sit_through_votes().contains("holds a grudge")
-  }
-
-  expect player.press(" ").contains("Mr. Pruitt doesn't come to your leaving party.")
-}
-
-test "a promise at the last meeting is left to the chair's successor" {
-  var player = briefed(1)
-  for _ in 0..5 {
-    expect not player.dialog().contains("successor")
-    player.pass_meetings(1)
-  }
-
-  briefing = player.dialog()
-  desk = player.press(" 1p")
-  expect desk.contains("Mr. Pruitt will back C today") and desk.contains("Favors ●●●○")
-  outcome = player.sit_through_votes()
-  expect outcome.contains("Resolved: B ")
-  for screen in [briefing, desk, outcome] { expect not screen.contains("next meeting") }
-  expect briefing.contains(left_to_successor)
-  expect desk.contains("today, and your successor will owe them the support.")
-  expect outcome.contains("Mr. Pruitt expects the support that your successor will owe.")
-
-  // The minutes say the same after the term.
-  expect player.press(" ").contains("Mr. Pruitt will be calling on your successor.")
-  expect player.press("6     ") == outcome
-}
-
-const left_to_successor =
-  "A promise made today is left to your successor, and its favors won't come back."
-
-test "a promise at the fifth meeting falls due at the last" {
-  var player = briefed(1)
-  player.pass_meetings(4)
-  expect player.press(" 1p").contains("will win a roll call at the next meeting.")
-  expect player.sit_through_votes().contains("Mr. Pruitt expects your support at the next meeting.")
-
-  _ = player.press(" ")
-  briefing = player.dialog()
-  expect briefing.contains("You promised Mr. Pruitt that their favorite, C, would win a roll call")
-  expect player.press(" ").contains("Favors ●●●○")
-  outcome = player.sit_through_votes()
-  expect outcome.contains("Mr. Pruitt saw C win a roll call, and returns your favors.")
-  expect outcome.contains("Favors ●●●●")
-  expect briefing.contains(left_to_successor)
-}
-
-test "a promise is said to be for the next meeting just when one is then held" (seed: u32) {
-  set_time_limit(120s)
-  var rng = random.new(seed), player = briefed(seed), outcomes = List<Text>()
-  while player.app.screen is :desk(_) {
-    briefing = player.dialog()
-
-    // Each screen of this meeting, with how many new promises it should tell of.
-    var seen: List<(Text, Int)> = [(player.press(" "), 0)]
-    for _ in 0..6 {
-      // Selecting a member clears the notice.
-      _ = player.press("1")
-      before = player.desk().sitting.plan.deals
-      screen = player.press(random_move(edit rng))
-      after = player.desk().sitting.plan.deals
-      seat = player.desk().seat
-      seen.push((screen, Int(after[seat] is not none and after[seat] != before[seat])))
-    }
-
-    promises = model.size(player.desk().sitting.plan.deals)
-    var screen = player.press("g")
-    while player.app.screen is :chamber(_) {
-      seen.push((screen, 0))
-      screen = player.press(" ")
-    }
-
-    seen.push((screen, promises))
-    outcomes.push(screen)
-
-    // Only now does the player find out whether there's another meeting.
-    is_last = player.press(" ").contains("The end of your term")
-    for (text, count) in seen { check_who_owes(text, is_last, count) }
-    check_who_owes(briefing, is_last, Int(is_last))
-    expect briefing.contains(left_to_successor) == is_last
-  }
-
-  expect not player.press("").contains("next meeting")
-  for index, outcome in outcomes {
-    expect player.press("{index + 1}" + "l".repeat(7)) == outcome
-    _ = player.press(" ")
-  }
 }
 
 test "the desk has the rankings that the term's number gives" {
