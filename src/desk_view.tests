@@ -6,7 +6,7 @@ import ./fixtures { circle_puzzle, deals, meddle, motions, random_sitting }
 import ./ledger { Ledger }
 import ./meeting { Plan }
 import ./model
-import ./screens { down, draw, left, right, smallest, squeezed, unboxed }
+import ./screens { columns, down, draw, left, right, smallest, squeezed, unboxed }
 import ./sitting { Sitting }
 
 fn circle_desk(ledger: Ledger = Ledger.new()) -> Desk {
@@ -121,11 +121,6 @@ test "a wide screen spells out the selected member's ranking" {
   var desk = circle_desk()
   screen = frame_after(edit desk, "4", (120, 24)).text()
   expect screen.contains("2. ★ {desk.dispute.title(:proposal)}")
-}
-
-// The text between two columns of a line on the screen.
-fn columns(line: Str, from: Size, to: Size) -> Text {
-  line.char_list()[from..to].map(char => "{char}").join("")
 }
 
 // Checks a line such as "A beats B 4–1, 2 unknown" against the roll call that it's about.

@@ -46,6 +46,12 @@ test "a bad option leaves no term's number" with Env = FakeEnv { arguments: ["--
   expect main() == 2 and left_on_terminal() == ""
 }
 
+test "a seed that's out of range is refused" {
+  Env.arguments = ["--seed", each("4294967296", "-1")]
+  expect main() == 2 and Stdout.out.is_empty()
+  expect Log.lines.any(line => line.contains("--seed must be from 0 to 4294967295"))
+}
+
 test "--seed chooses the term" with Env = FakeEnv { arguments: ["--seed", "1"] } {
   run_as_written()
   Stdin.after(1s, "qy")

@@ -34,3 +34,8 @@ pub fn unboxed(screen: Str) -> Text {
   for border in "╭╮╰╯─│".char_list() { text = text.replace("{border}", " ") }
   squeezed(text)
 }
+
+// The text between two columns of a line on the screen.
+pub fn columns(line: Str, from: Size, to: Size) -> Text {
+  line.char_list()[from..to].map(char => "{char}").join("")
+}

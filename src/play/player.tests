@@ -41,7 +41,7 @@ pub fn Player.screen_after(edit self, keys: Str) -> Text {
 // Returns the screen's text on one line.
 pub fn Player.press(edit self, keys: Str) -> Text { squeezed(@screen_after(keys)) }
 
-// Returns the two rows above the keys, at the desk.
+// Returns the two rows above the keys, at the desk or during a roll call.
 pub fn Player.notice_after(edit self, keys: Str) -> Text {
   unboxed(@screen_after(keys).lines()[21..23].join(" "))
 }

@@ -1,6 +1,6 @@
 // A term from its first meeting to the minute book.
 import ../members { seats }
-import ../screens { unboxed }
+import ../screens { right, unboxed }
 import ../term
 import ./player { briefed, seated }
 
@@ -25,6 +25,13 @@ test "a term can be won from the keyboard" {
   expect screen.contains("You carried 6 of 6 proposals")
 }
 
+test "a roll call says that it's the end of the proposal only when that has lost" {
+  var player = seated(6)
+  expect player.notice_after("g\r") == "★ wins 4–3, and goes on to face A."
+  expect player.notice_after(right + right)
+    == "A wins 4–3, and goes on to face C. That's the end of your proposal."
+}
+
 test "a defeat shows a way that would have won" {
   var player = seated(1)
   order = player.desk().sitting.puzzle.solution.agenda.map(motion => motion.letter).join(" ")
@@ -34,6 +41,29 @@ test "a defeat shows a way that would have won" {
   // It takes a deal to grant Mrs. Bloom's request too.
   expect outcome.contains("by calling {order} with Ms. Vance backing ★.")
   expect player.press("h").contains("Roll call 3 of 3")
+}
+
+test "a chair who changes nothing owes nothing, and is mortified" {
+  var player = briefed(6)
+  player.pass_meetings(5)
+  _ = player.press(" ")
+  expect player.sit_through_votes().contains("Nobody is waiting for you. You owe nothing.")
+  expect player.press(" ")
+    .contains("The will of the majority prevailed throughout. You must be mortified.")
+}
+
+// README.md gives these keys as its example.
+test "a chair who carries just the first meeting has had their moment" {
+  var player = seated(6)
+  _ = player.press("lllkhhjl")
+  expect player.desk().sitting.plan.agenda == [:c, :a, :b, :proposal]
+  expect player.sit_through_votes().contains("Carried!")
+  _ = player.press(" ")
+  player.pass_meetings(5)
+  expect player.minute_book()[0] == "Carried 16"
+  legacy = player.press("")
+  expect legacy.contains("You carried 1 of 6 proposals, for 16 points.")
+  expect legacy.contains("You had your moment. It's in the minutes.")
 }
 
 test "the end of the term gives the points for a meeting that was carried" {
