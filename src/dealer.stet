@@ -257,7 +257,7 @@ fn granting_plan(meeting: Meeting, is_hidden: [Bool; seats], request: Request) -
   stances = meeting.stances(is_hidden)
   plan = try solver.solve(meeting, stances, :two_deals, meeting.promised(), request)
   is_vouched_for = clerk_vouches_for(meeting, is_hidden, plan)
-    and forecast.granting(stances, plan.deals, plan.agenda, request) == :sure
+    and forecast.granting_by_known_votes(stances, plan.deals, plan.agenda, request) == :sure
   if not is_vouched_for {
     panic("the solver's plans are sure to win, and to grant the request")
   }
@@ -282,7 +282,7 @@ fn clerk_vouches_for(meeting: Meeting, is_hidden: [Bool; seats], plan: Plan) -> 
   meeting.allows(plan)
     and plan.is_called_in == nobody
     and all_seats().all(seat => not is_hidden[seat] or plan.deals[seat] is none)
-    and forecast.adoption(stances, plan.deals, plan.agenda) == :sure
+    and forecast.adoption_by_known_votes(stances, plan.deals, plan.agenda) == :sure
     and meeting.promised().all(motion => {
       forecast.any_win(stances, plan.deals, plan.agenda, motion) == :sure
     })

@@ -158,7 +158,8 @@ test "whoever is sounded out, there's a win that the clerk calls sure" {
       is_hidden[second] = false
       plan = honest_plan(meeting, is_hidden, :two_deals) else panic("it takes a guess")
       expect meeting.allows(plan)
-      expect forecast.adoption(meeting.stances(is_hidden), plan.deals, plan.agenda) == :sure
+      expect forecast.adoption_by_known_votes(meeting.stances(is_hidden), plan.deals, plan.agenda)
+        == :sure
     }
   }
 }

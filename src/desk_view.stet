@@ -24,7 +24,7 @@ const keys: List<(Str, Str)> = [
   ("?", "help"),
 ]
 
-table verdict(outlook: Outlook) -> Str {
+table verdict_in_words(outlook: Outlook) -> Str {
   :sure     => "your proposal will carry"
   :in_doubt => "your proposal might carry"
   :hopeless => "your proposal will fail"
@@ -82,16 +82,16 @@ fn handle_keys(edit desk: Desk) {
 
 fn agenda_panel(desk: Desk, so_far: Int, room: Room) {
   stances = desk.sitting.stances()
-  outlook = desk.sitting.adoption()
+  outlook = desk.sitting.verdict()
   worth = worth_in_words(Worth.of(desk.sitting))
-  title = "Agenda: {verdict(outlook)} · Worth {worth}, {so_far} so far"
+  title = "Agenda: {verdict_in_words(outlook)} · Worth {worth}, {so_far} so far"
   border = look.for_outlook(outlook)
   ui.panel(title, height: :weighted(11), padding: (1, 0), border_style: border, () => {
     ui.column(height: :fill, gap: room.gap, () => agenda_rows(desk, stances))
 
     // The smallest screen has no row to spare, so this is written in the panel's lower border.
     if desk.sitting.puzzle.request is some(request) {
-      ui.overlay(:below, () => request_row(request, desk.sitting.granting()))
+      ui.overlay(:below, () => request_row(request, desk.sitting.request_verdict()))
     }
   })
 }

@@ -1,5 +1,14 @@
 // The clerk's forecast. It works from stances and never sees a meeting, so it can't give away a
 // ranking that the chair hasn't learned.
+//
+// It follows the roll calls in two ways, since neither can answer the other's questions:
+// - `standing` lists the motions that could be standing after each roll call, which the desk shows
+//   row by row. It forgets how each one got there.
+// - `endings_by_known_votes` keeps each run of roll calls apart, and gives only how it ends. A
+//   request and the score need that, since they turn on what happens together in one run.
+//
+// Both go by the known votes alone. The desk's verdicts come from sitting.stet, which also knows
+// that the agenda as dealt loses.
 import ./members { majority, seats }
 import ./requests { Request }
 import ./voting { Agenda, Deals, Minutes, Motion, Ranking, Rankings, RollCall }
@@ -139,8 +148,9 @@ pub fn outlook<T>(possible: [T], happens: fn(T) -> Bool) -> Outlook {
   if possible.all(happens) { :sure } else { :in_doubt }
 }
 
-// Whether the chair's proposal will be adopted.
-pub fn adoption(stances: Stances, deals: Deals, agenda: Agenda) -> Outlook {
+// Whether the chair's proposal will be adopted. The dealer checks its plans by this, while the desk
+// shows `Sitting.verdict`.
+pub fn adoption_by_known_votes(stances: Stances, deals: Deals, agenda: Agenda) -> Outlook {
   claim every rankings: Rankings {
     if are_true_of(stances, rankings) {
       spec is_adopted = voting.hold_votes(rankings, deals, agenda).adopted == :proposal
@@ -385,7 +395,7 @@ pub spec fn is_ending_of(
 
 // The ways that the meeting could end. Each follows one run of roll calls, since a vote that keeps
 // one promise may break another.
-pub fn possible_endings(
+pub fn endings_by_known_votes(
   stances: Stances,
   deals: Deals,
   agenda: Agenda,
@@ -446,8 +456,14 @@ pub fn possible_endings(
   })
 }
 
-// Whether a request will be granted.
-pub fn granting(stances: Stances, deals: Deals, agenda: Agenda, request: Request) -> Outlook {
+// Whether a request will be granted. The dealer checks its plans by this, while the desk shows
+// `Sitting.request_verdict`.
+pub fn granting_by_known_votes(
+  stances: Stances,
+  deals: Deals,
+  agenda: Agenda,
+  request: Request,
+) -> Outlook {
   claim every rankings: Rankings {
     if are_true_of(stances, rankings) and voting.has_no_repeats(agenda) {
       spec is_granted = request.is_granted_by(voting.hold_votes(rankings, deals, agenda))
@@ -455,6 +471,6 @@ pub fn granting(stances: Stances, deals: Deals, agenda: Agenda, request: Request
     }
   }
 
-  possible = possible_endings(stances, deals, agenda, request, no_promises)
+  possible = endings_by_known_votes(stances, deals, agenda, request, no_promises)
   outlook(possible, ending => ending.is_granted)
 }

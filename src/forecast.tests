@@ -25,9 +25,9 @@ test "one private member can leave the result in doubt" {
   stances = stances_hiding(circle(), [0])
   expect count(stances, no_deals, :c, :proposal) == Count { holder: 3, challenger: 3 }
   expect standing(stances, no_deals, motions("ABC★")) == ["A", "A", "C", "C★"].map(motions)
-  expect adoption(stances, no_deals, motions("ABC★")) == :in_doubt
-  expect adoption(stances, deals([(4, "★")]), motions("ABC★")) == :sure
-  expect adoption(stances, no_deals, motions("★ABC")) == :hopeless
+  expect adoption_by_known_votes(stances, no_deals, motions("ABC★")) == :in_doubt
+  expect adoption_by_known_votes(stances, deals([(4, "★")]), motions("ABC★")) == :sure
+  expect adoption_by_known_votes(stances, no_deals, motions("★ABC")) == :hopeless
 }
 
 test "a forecast is never wrong, and is never in doubt when all is known" (seed: u32) {
@@ -47,7 +47,7 @@ test "a forecast is never wrong, and is never in doubt when all is known" (seed:
     }
   }
 
-  expect adoption(stances, bought, agenda) != :in_doubt or not hidden.is_empty()
+  expect adoption_by_known_votes(stances, bought, agenda) != :in_doubt or not hidden.is_empty()
 }
 
 test "a request can be sure although the winners aren't, and in doubt although they are" {
@@ -55,13 +55,13 @@ test "a request can be sure although the winners aren't, and in doubt although t
 
   // Whichever of C and ★ wins the last roll call, A has won the first.
   first_win = Request { wish: :first_win, favorite: :a }
-  expect granting(stances, no_deals, motions("ABC★"), first_win) == :sure
-  expect granting(stances, no_deals, motions("BCA★"), first_win) == :hopeless
+  expect granting_by_known_votes(stances, no_deals, motions("ABC★"), first_win) == :sure
+  expect granting_by_known_votes(stances, no_deals, motions("BCA★"), first_win) == :hopeless
 
   // B has four votes against C, and Mr. Pruitt's would be the fifth.
   landslide = Request { wish: :landslide, favorite: :b }
-  expect granting(stances, no_deals, motions("BCA★"), landslide) == :in_doubt
-  expect granting(stances, deals([(6, "B")]), motions("BCA★"), landslide) == :sure
+  expect granting_by_known_votes(stances, no_deals, motions("BCA★"), landslide) == :in_doubt
+  expect granting_by_known_votes(stances, deals([(6, "B")]), motions("BCA★"), landslide) == :sure
 }
 
 // Whether the request is granted, for every way that the hidden members could cast the votes that
@@ -106,7 +106,7 @@ test "the clerk is unsure of a request just when the hidden votes could decide i
     request = Request { wish, favorite: meeting.favorite(wish.seat) }
     is_granted = model.grants(meeting, wish.seat, plan)
     possible = endings(meeting, hidden, plan, wish.seat, [], [])
-    match granting(stances, plan.deals, plan.agenda, request) {
+    match granting_by_known_votes(stances, plan.deals, plan.agenda, request) {
       :sure => expect is_granted and possible == [true]
       :hopeless => expect not is_granted and possible == [false]
       :in_doubt => expect possible.size == 2
@@ -119,7 +119,7 @@ test "an ending follows one run of roll calls, and counts each member's promise"
 
   // Mr. Pruitt's vote decides between C and ★, and C has won no roll call before that.
   promises: Promises = [none, :c, none, :c, none, none, none]
-  possible = possible_endings(stances, no_deals, motions("C★"), none, promises)
+  possible = endings_by_known_votes(stances, no_deals, motions("C★"), none, promises)
   expect possible.sorted_by(ending => ending.broken) == [
     Ending { is_carried: false, is_granted: false, broken: 0 },
     Ending { is_carried: true, is_granted: false, broken: 2 },
@@ -129,7 +129,7 @@ test "an ending follows one run of roll calls, and counts each member's promise"
 test "with nobody hidden there's one ending" {
   request = Request { wish: :first_win, favorite: :a }
   promises: Promises = [:a, none, none, :b, none, :c, none]
-  expect possible_endings(
+  expect endings_by_known_votes(
     stances_hiding(circle(), []),
     no_deals,
     motions("ABC★"),

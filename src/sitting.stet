@@ -77,7 +77,8 @@ pub fn Sitting.favors_left(self) -> Int {
 // The favors and soundings that the chair has had no need of.
 pub fn Sitting.spare(self) -> Int { @favors_left() + @soundings_left }
 
-// The ways that the meeting could end if the gavel fell now, for all that the chair knows.
+// The ways that the meeting could end if the gavel fell now, for all that the chair knows. The
+// worth and both verdicts are taken from these, so that they can't contradict each other.
 pub fn Sitting.possible_endings(self) -> List<Ending> {
   spec minutes = @puzzle.meeting.hold(@plan)
   claim any ending in result {
@@ -87,16 +88,21 @@ pub fn Sitting.possible_endings(self) -> List<Ending> {
   claim if not @is_hidden.has(true) { result.size <= 1 }
 
   promises = @meeting().promises()
-  endings =
-    forecast.possible_endings(@stances(), @plan.deals, @plan.agenda, @puzzle.request, promises)
+  endings = forecast.endings_by_known_votes(
+    @stances(),
+    @plan.deals,
+    @plan.agenda,
+    @puzzle.request,
+    promises,
+  )
   if @plan.agenda != @meeting().dealt or @plan.deals != no_deals { return endings }
 
   // It's no secret that doing nothing loses, and grants no request.
   endings.filter(ending => not ending.is_carried and not ending.is_granted)
 }
 
-// Whether the proposal would be adopted if the gavel fell now.
-pub fn Sitting.adoption(self) -> Outlook {
+// What the desk says of whether the proposal would be adopted if the gavel fell now.
+pub fn Sitting.verdict(self) -> Outlook {
   spec is_carried = @puzzle.meeting.hold(@plan).adopted == :proposal
   claim (result != :sure or is_carried) and (result != :hopeless or not is_carried)
 
@@ -111,8 +117,8 @@ pub fn Sitting.adoption(self) -> Outlook {
   forecast.outlook(@possible_endings(), ending => ending.is_carried)
 }
 
-// Whether a request would be granted if the gavel fell now.
-pub fn Sitting.granting(self) -> Outlook {
+// What the desk says of whether a request would be granted, which is the request's mark.
+pub fn Sitting.request_verdict(self) -> Outlook {
   spec is_granted = @puzzle.request is some(asked) and @puzzle.meeting.grants(@plan, asked)
   claim (result != :sure or is_granted) and (result != :hopeless or not is_granted)
 

@@ -23,7 +23,7 @@ test "a doubtful roll call is made sure with a deal" {
   expect solve(meeting, stances, :reordering, []) is none
   plan = solve(meeting, stances, :one_deal, []) else panic("no plan")
   expect meeting.allows(plan) and plan.deals[0] is none
-  expect forecast.adoption(stances, plan.deals, plan.agenda) == :sure
+  expect forecast.adoption_by_known_votes(stances, plan.deals, plan.agenda) == :sure
 }
 
 test "nothing carries a proposal that everyone ranks last" {

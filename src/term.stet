@@ -104,7 +104,7 @@ pub fn Worth.of(sitting: Sitting) -> Worth {
 
 // What a plan is said to be worth doesn't depend on what a hidden member ranks below their
 // favorite. Nor do the verdict and the request's mark.
-pub proof fn worth_keeps_secrets(one: Sitting, other: Sitting) {
+pub proof fn worth_and_verdicts_keep_secrets(one: Sitting, other: Sitting) {
   require one.plan == other.plan, one.is_hidden == other.is_hidden
   require one.soundings_left == other.soundings_left, one.puzzle.request == other.puzzle.request
   require one.puzzle.meeting.dealt == other.puzzle.meeting.dealt
@@ -112,7 +112,7 @@ pub proof fn worth_keeps_secrets(one: Sitting, other: Sitting) {
   require could_be(other.puzzle.meeting.rankings, one.puzzle.meeting.rankings, one.is_hidden)
 
   claim Worth.of(one) == Worth.of(other)
-  claim one.adoption() == other.adoption() and one.granting() == other.granting()
+  claim one.verdict() == other.verdict() and one.request_verdict() == other.request_verdict()
 }
 
 pub type Term { pub readonly seed: u32, pub readonly records: List<Record> }
