@@ -207,11 +207,15 @@ pub spec fn has_fair_request(puzzle: Puzzle) -> Bool {
   }
 }
 
-// Adds the request of the first member who may ask, if there's one, and a solution that grants it.
-// `count` is how far to count round the members who trade, to find who has the first turn.
-pub fn with_request(take puzzle: Puzzle, count: Size) -> Puzzle {
-  require count >= 1
+// Who has the first turn to ask. The term's number plus the meeting's, which starts from 1, is
+// counted round the members who have a wish.
+pub fn first_turn(term_number: u32, meeting_number: Int) -> Seat {
+  Wish.all[(Int(term_number) + meeting_number - 1) % Wish.all.size].seat
+}
 
+// Goes round from `first_seat` to a member who may ask and has a fair request. If there's one, it
+// adds that request, and a solution that grants it.
+pub fn with_request(take puzzle: Puzzle, first_seat: Seat) -> Puzzle {
   claim result.meeting == puzzle.meeting
   claim if is_fair(puzzle) { is_fair(result) }
   claim if puzzle.request is none { has_fair_request(result) }
@@ -219,7 +223,7 @@ pub fn with_request(take puzzle: Puzzle, count: Size) -> Puzzle {
   meeting = puzzle.meeting
   if meeting.is_last { return puzzle }
   for passed_over in 0..Wish.all.size {
-    wish = Wish.all[(count - 1 + passed_over) % Wish.all.size]
+    wish = Wish.all[(first_seat + passed_over) % Wish.all.size]
     if not meeting.ledger.may_ask(wish.seat) { continue }
     request = Request { wish, favorite: meeting.favorite(wish.seat) }
     solution = fair_solution(meeting, request) else continue
@@ -236,12 +240,13 @@ fn fair_solution(meeting: Meeting, request: Request) -> Plan? {
   }
 
   if meeting.grants(Plan { agenda: meeting.dealt }, request) { return none }
-  solution = try granting_plan(meeting, nobody, request)
+  solution = try honest_plan(meeting, nobody, :two_deals, request)
 
   // The soundings may leave one member hidden, and it mustn't matter which.
   if meeting.is_private.count(is_private => is_private) > soundings {
     for seat in 0..seats {
-      if meeting.is_private[seat] and granting_plan(meeting, only(seat), request) is none {
+      if meeting.is_private[seat]
+          and honest_plan(meeting, only(seat), :two_deals, request) is none {
         return none
       }
     }
@@ -250,27 +255,26 @@ fn fair_solution(meeting: Meeting, request: Request) -> Plan? {
   solution
 }
 
-// A sure win that keeps every promise, and is sure to grant the request.
-fn granting_plan(meeting: Meeting, is_hidden: [Bool; seats], request: Request) -> Plan? {
-  claim if result is some(plan) { is_sure_grant(meeting, is_hidden, plan, request) }
-
-  stances = meeting.stances(is_hidden)
-  plan = try solver.solve(meeting, stances, :two_deals, meeting.promised(), request)
-  is_vouched_for = clerk_vouches_for(meeting, is_hidden, plan)
-    and forecast.granting_by_known_votes(stances, plan.deals, plan.agenda, request) == :sure
-  if not is_vouched_for {
-    panic("the solver's plans are sure to win, and to grant the request")
+// A sure win that keeps every promise, and is sure to grant any request.
+fn honest_plan(
+  meeting: Meeting,
+  is_hidden: [Bool; seats],
+  means: Means,
+  request: Request? = none,
+) -> Plan? {
+  claim if result is some(plan) { is_sure_win(meeting, is_hidden, plan) }
+  claim if result is some(plan) and request is some(asked) {
+    is_sure_grant(meeting, is_hidden, plan, asked)
   }
 
-  plan
-}
-
-// A sure win that keeps every promise.
-fn honest_plan(meeting: Meeting, is_hidden: [Bool; seats], means: Means) -> Plan? {
-  claim if result is some(plan) { is_sure_win(meeting, is_hidden, plan) }
-
-  plan = try solver.solve(meeting, meeting.stances(is_hidden), means, meeting.promised())
+  stances = meeting.stances(is_hidden)
+  plan = try solver.solve(meeting, stances, means, meeting.promised(), request)
   if not clerk_vouches_for(meeting, is_hidden, plan) { panic("the solver's plans are sure wins") }
+  if request is some(asked)
+      and forecast.granting_by_known_votes(stances, plan.deals, plan.agenda, asked) != :sure {
+    panic("the solver's plans are sure to grant the request")
+  }
+
   plan
 }
 

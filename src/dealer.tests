@@ -97,7 +97,7 @@ fn check_request(puzzle: Puzzle) {
   expect model.is_sure_and_honest(meeting, [], puzzle.solution)
   expect model.grants(meeting, asker, puzzle.solution)
   for hidden in model.left_hidden(meeting) {
-    plan = granting_plan(meeting, marked(hidden), request) else panic("it takes a guess")
+    plan = honest_plan(meeting, marked(hidden), :two_deals, request) else panic("it takes a guess")
     expect model.size(plan.deals) <= 2 and model.cost(plan.deals) <= meeting.ledger.favors
     expect model.is_sure_and_honest(meeting, hidden, plan)
     expect model.grants(meeting, asker, plan, hidden)
@@ -109,7 +109,7 @@ fn check_deal(edit rng: Rng, round: Round, ledger: Ledger) {
   check_fair(puzzle, round, ledger)
   check_needs_no_guess(puzzle.meeting, round)
   check_hard_enough(puzzle, round)
-  check_request(with_request(puzzle, rng.between(1, 6)))
+  check_request(with_request(puzzle, rng.below(6)))
 }
 
 test "every round can be dealt fairly, whatever the state of the ledger" {
@@ -211,7 +211,8 @@ test "the asker is the first member, counting round, who may ask and has a fair 
   var rng = random.stream(Int(round), count)
   ledger = rng.choice(reachable_ledgers()) else panic("there are 85")
   puzzle = deal(edit rng, round, ledger)
-  expect with_request(puzzle, count).request?.wish.seat == model.asker(puzzle.meeting, count)
+  asked = with_request(puzzle, first_turn(term_number: 0, meeting_number: count))
+  expect asked.request?.wish.seat == model.asker(puzzle.meeting, count)
 }
 
 test "a vote that's owed changes nothing that's dealt, but its member doesn't ask" (seed: u32) {
@@ -227,8 +228,9 @@ test "a vote that's owed changes nothing that's dealt, but its member doesn't as
   expect owed.meeting == Meeting { ..plain.meeting, ledger } and owed.solution == plain.solution
 
   // Their turn passes to the next member.
-  expect with_request(owed, debtor + 1).request?.wish.seat != some(debtor)
-  if with_request(plain, debtor + 2).request is some(request) and request.wish.seat != debtor {
-    expect with_request(owed, debtor + 1).request == request
+  expect with_request(owed, debtor).request?.wish.seat != some(debtor)
+  if with_request(plain, (debtor + 1) % 6).request is some(request)
+      and request.wish.seat != debtor {
+    expect with_request(owed, debtor).request == request
   }
 }

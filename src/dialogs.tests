@@ -26,7 +26,7 @@ test "a briefing says just what's owed and asked, and by whom, whatever the stat
     else panic("there are disputes")
   for index, ledger in reachable_ledgers() {
     var rng = random.stream(Int(round), index)
-    puzzle = dealer.with_request(dealer.deal(edit rng, round, ledger), index + 1)
+    puzzle = dealer.with_request(dealer.deal(edit rng, round, ledger), index % 6)
 
     var lines = List<Text>()
     for seat, standing in ledger.standings {

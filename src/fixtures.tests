@@ -100,7 +100,7 @@ pub fn random_sitting(edit rng: Rng) -> Sitting {
 
   round = Round.all[rng.below(Round.all.size)]
   puzzle = dealer.deal(edit rng, round, ledger)
-  Sitting.new(dealer.with_request(puzzle, rng.between(1, 6)))
+  Sitting.new(dealer.with_request(puzzle, rng.below(6)))
 }
 
 // Every ledger that a term can reach: each affordable set of creditors, with any of them aggrieved.

@@ -131,7 +131,7 @@ pub fn possible_deals(
   for done, fewer in smaller {
     invariant every deals: Deals {
       if are_on_offer(meeting, stances, motions, deals)
-          and last_dealer(deals) >= 0
+          and last_seat_with_deal(deals) >= 0
           and smaller[..done].has(without_last_deal(deals)) {
         found.has(deals)
       }
@@ -163,7 +163,7 @@ fn add_one_more(
   claim every deals in old found { found.has(deals) }
   claim every deals: Deals {
     if are_on_offer(meeting, stances, motions, deals)
-        and last_dealer(deals) >= 0
+        and last_seat_with_deal(deals) >= 0
         and without_last_deal(deals) == fewer {
       found.has(deals)
     }
@@ -172,7 +172,7 @@ fn add_one_more(
   for seat in reverse 0..seats {
     invariant every deals: Deals {
       if are_on_offer(meeting, stances, motions, deals)
-          and last_dealer(deals) >= seat
+          and last_seat_with_deal(deals) >= seat
           and without_last_deal(deals) == fewer {
         found.has(deals)
       }
@@ -182,7 +182,7 @@ fn add_one_more(
     for done, motion in motions {
       invariant every deals: Deals {
         if are_on_offer(meeting, stances, motions, deals)
-            and last_dealer(deals) == seat
+            and last_seat_with_deal(deals) == seat
             and without_last_deal(deals) == fewer
             and deals[seat] is some(backed)
             and motions[..done].has(backed) {
@@ -199,7 +199,7 @@ fn add_one_more(
 }
 
 // The last seat that has a deal, or -1.
-spec fn last_dealer(deals: Deals) -> Int {
+spec fn last_seat_with_deal(deals: Deals) -> Int {
   claim -1 <= result < seats
   claim result < 0 or deals[result] is not none
   claim every seat in (result + 1)..seats { deals[seat] is none }
@@ -209,18 +209,18 @@ spec fn last_dealer(deals: Deals) -> Int {
 
 spec fn without_last_deal(deals: Deals) -> Deals {
   claim every seat in 0..seats {
-    result[seat] == if seat == last_dealer(deals) { none } else { deals[seat] }
+    result[seat] == if seat == last_seat_with_deal(deals) { none } else { deals[seat] }
   }
 
   var fewer = deals
-  if last_dealer(deals) >= 0 { fewer[last_dealer(deals)] = none }
+  if last_seat_with_deal(deals) >= 0 { fewer[last_seat_with_deal(deals)] = none }
   fewer
 }
 
 proof fn last_deal_can_go(meeting: Meeting, stances: Stances, motions: [Motion], deals: Deals) {
   require are_on_offer(meeting, stances, motions, deals), deal_count(deals) > 0
 
-  claim last_dealer(deals) >= 0
+  claim last_seat_with_deal(deals) >= 0
   claim are_on_offer(meeting, stances, motions, without_last_deal(deals))
   claim deal_count(without_last_deal(deals)) == deal_count(deals) - 1
 }

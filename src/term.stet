@@ -149,8 +149,8 @@ pub fn Term.open_meeting(self) -> Sitting? {
   round = try Round.all.get(@records.size)
   var rng = random.stream(@seed, @records.size)
   puzzle = dealer.deal(edit rng, round, @ledger())
-  number = @records.size + 1
-  Sitting.new(dealer.with_request(puzzle, Int(@seed) + number))
+  first_seat = dealer.first_turn(@seed, meeting_number: @records.size + 1)
+  Sitting.new(dealer.with_request(puzzle, first_seat))
 }
 
 // The sitting is of the meeting that this term holds next, whatever moves have been made in it.
