@@ -1,8 +1,8 @@
 // Where the player has got to in the term.
 import ./chamber { Chamber }
-import ./dealer { Round }
 import ./desk { Desk }
 import ./disputes
+import ./rounds { Round }
 import ./term { Record, Term }
 
 pub type Screen = desk(Desk) | chamber(Chamber) | outcome(Chamber) | review

@@ -3,56 +3,12 @@ import random { Rng }
 import ./forecast
 import ./ledger { Ledger }
 import ./meeting { Meeting, Plan, could_be, soundings }
-import ./members { Seat, majority, nobody, seats }
+import ./members { Seat, all_seats, majority, marked, nobody, only, seats }
+import ./puzzle { Puzzle }
 import ./requests { Request, Wish }
+import ./rounds { Round }
 import ./solver { Means }
 import ./voting { Agenda, Deals, Motion, Ranking, Rankings, no_deals }
-
-// The meetings of a term. `needs` is the least that it takes to win, if the chair can afford it.
-pub table Round | amendments: Size | private: Size | needs: Means {
-  first         | 3                | 2             | :reordering
-  second        | 4                | 2             | :decoy
-  third         | 4                | 3             | :one_deal
-  fourth        | 5                | 3             | :decoy
-  fifth         | 5                | 3             | :one_deal
-  last          | 5                | 3             | :two_deals
-}
-
-pub type Puzzle {
-  pub readonly meeting: Meeting,
-  pub readonly solution: Plan,
-  pub readonly request: Request?,
-}
-  // It can be won within the standing orders, with the favors that are held when it opens.
-  claim @meeting.allows(@solution) and @meeting.is_won_by(@solution)
-  // The agenda as first dealt is in order, and loses.
-  claim @meeting.allows_agenda(@meeting.dealt)
-  claim not @meeting.is_won_by(Plan { agenda: @meeting.dealt })
-  // The solution grants the request, and doing nothing doesn't.
-  claim if @request is some(asked) {
-    @meeting.grants(@solution, asked)
-      and not @meeting.grants(Plan { agenda: @meeting.dealt }, asked)
-  }
-
-// The only way to make a Puzzle.
-pub fn Puzzle.checked(
-  take meeting: Meeting,
-  take solution: Plan,
-  request: Request? = none,
-) -> Puzzle? {
-  claim if result is some(puzzle) { puzzle.meeting == meeting and puzzle.solution == solution }
-  claim if result is some(puzzle) { puzzle.request == request }
-
-  if not meeting.allows(solution) or not meeting.is_won_by(solution) { return none }
-  if not meeting.allows_agenda(meeting.dealt) { return none }
-  if meeting.is_won_by(Plan { agenda: meeting.dealt }) { return none }
-  if request is some(asked) {
-    if not meeting.grants(solution, asked) { return none }
-    if meeting.grants(Plan { agenda: meeting.dealt }, asked) { return none }
-  }
-
-  Puzzle { meeting, solution, request }
-}
 
 const amendments: List<Motion> = [:a, :b, :c, :d, :e]
 
@@ -87,29 +43,12 @@ spec fn can_stay_hidden(meeting: Meeting, seat: Seat) -> Bool {
   any plan: Plan { is_sure_win(meeting, only(seat), plan) }
 }
 
-fn only(seat: Seat) -> [Bool; seats] {
-  claim every other in 0..seats { result[other] == (other == seat) }
-
-  var is_chosen = nobody
-  is_chosen[seat] = true
-  is_chosen
-}
-
 // Which members are private makes no difference to which plans are sure wins.
 proof fn privacy_keeps_wins(was: Meeting, now: Meeting, seat: Seat) {
   require was.dealt == now.dealt, was.rankings == now.rankings, was.ledger == now.ledger
   require can_stay_hidden(was, seat)
 
   claim can_stay_hidden(now, seat)
-}
-
-fn marked(chosen: [Seat]) -> [Bool; seats] {
-  claim every seat in 0..seats { result[seat] == chosen.has(seat) }
-  claim result.count_of(true) <= chosen.size
-
-  var is_chosen = nobody
-  for seat in chosen { is_chosen[seat] = true }
-  is_chosen
 }
 
 // The two soundings leave one member hidden at most, and it doesn't matter which.
@@ -304,8 +243,6 @@ fn affordable(needs: Means, ledger: Ledger) -> Means {
   fitting else panic("reordering costs nothing")
 }
 
-fn all_seats() -> List<Seat> { List.filled_by(seats, seat => Seat(seat)) }
-
 // Every member ranks all that could be called, once each, with an amendment first. A grudge puts
 // the proposal last.
 spec fn has_sound_rankings(meeting: Meeting) -> Bool {
@@ -451,5 +388,3 @@ fn choose_private(edit rng: Rng, meeting: Meeting, round: Round) -> List<Seat> {
   candidates.truncate(soundings)
   candidates
 }
-
-expect Round.all.all(round => round.private <= soundings + 1)

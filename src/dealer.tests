@@ -164,20 +164,6 @@ test "whoever is sounded out, there's a win that the clerk calls sure" {
   }
 }
 
-test "the check refuses a plan that loses or isn't allowed, and an agenda that wins as dealt" {
-  winner = Plan { agenda: motions("ABC★") }
-  too_dear = Plan { ..winner, deals: deals([(4, "★"), (5, "★")]) }
-  expect Puzzle.checked(circle_meeting(), winner) is not none
-  expect Puzzle.checked(circle_meeting(), Plan { agenda: motions("BCA★") }) is none
-  expect Puzzle.checked(circle_meeting(), too_dear) is none
-  expect Puzzle.checked(Meeting { ..circle_meeting(), dealt: winner.agenda }, winner) is none
-}
-
-test "the check refuses an agenda that's dealt with a motion on it twice" {
-  meeting = Meeting { ..circle_meeting(), dealt: motions("★AABC") }
-  expect Puzzle.checked(meeting, Plan { agenda: motions(each("AABC★", "ABC★")) }) is none
-}
-
 test "the clerk vouches for no plan that's in doubt, breaks a promise or deals with the hidden" {
   plan = Plan { agenda: motions("ABC★") }
   expect clerk_vouches_for(circle_meeting(), nobody, plan)
@@ -189,18 +175,6 @@ test "the clerk vouches for no plan that's in doubt, breaks a promise or deals w
   var meeting = circle_meeting()
   _ = meeting.ledger.settle(deals([(4, "★")]), nobody)
   expect not clerk_vouches_for(meeting, nobody, plan)
-}
-
-test "the check refuses a request that the solution misses, or that doing nothing grants" {
-  winner = Plan { agenda: motions("ABC★") }
-  for (wish, is_fair) in [
-    (Wish.no_second_win, true),
-    (Wish.decoy_win, false),
-    (Wish.first_win, false),
-  ] {
-    request = Request { wish, favorite: :a }
-    expect (Puzzle.checked(circle_meeting(), winner, request) is not none) == is_fair
-  }
 }
 
 // The model tries every plan, which takes too long for a meeting with five amendments.

@@ -1,11 +1,11 @@
 import random
 import extra/tui { Frame }
-import ./dealer { Puzzle }
 import ./disputes { Dispute }
 import ./fixtures { circle_puzzle, deals, meddle, motions, random_sitting }
 import ./ledger { Ledger }
 import ./meeting { Plan }
 import ./model
+import ./puzzle { Puzzle }
 import ./screens { columns, down, draw, left, right, smallest, squeezed, unboxed }
 import ./sitting { Sitting }
 

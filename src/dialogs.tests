@@ -1,8 +1,10 @@
 import random
-import ./dealer { Puzzle, Round }
+import ./dealer
 import ./disputes { Dispute }
 import ./fixtures { reachable_ledgers }
 import ./model
+import ./puzzle { Puzzle }
+import ./rounds { Round }
 import ./screens { draw, smallest, unboxed }
 import ./sitting { Sitting }
 

@@ -1,6 +1,6 @@
 // The petty civic disputes. They're only names for the motions, and have no effect on any vote.
 import random
-import ./dealer { Round }
+import ./rounds { Round }
 import ./voting { Motion }
 
 // So that a title fits its column on the narrowest screen.

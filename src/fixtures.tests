@@ -1,9 +1,11 @@
 // Short ways to write rankings, agendas and meetings in tests.
 import random { Rng }
-import ./dealer { Puzzle, Round }
+import ./dealer
 import ./ledger { Ledger }
 import ./meeting { Meeting, Plan }
 import ./members { Seat, seats }
+import ./puzzle { Puzzle }
+import ./rounds { Round }
 import ./sitting { Sitting }
 import ./voting { Deals, Motion, Rankings, no_deals }
 

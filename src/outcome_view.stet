@@ -1,11 +1,11 @@
 // The screen after a meeting: what was adopted, who's pleased or aggrieved, and the score.
 import extra/term_ui as ui
 import extra/tui { Run }
-import ./dealer { Puzzle }
 import ./disputes { Dispute }
 import ./ledger { starting_favors }
 import ./look { bad, good, letter, muted, run, strong, wary }
 import ./members { Seat, seats }
+import ./puzzle { Puzzle }
 import ./term { Record, points_for_breaking_a_promise, points_for_carrying, points_for_granting }
 import ./voices
 

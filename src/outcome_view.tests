@@ -1,5 +1,4 @@
 import random
-import ./dealer { Puzzle }
 import ./disputes
 import ./fixtures {
   arrange, circle_meeting, circle_puzzle, deals, meddle, motions, random_sitting, rankings,
@@ -7,6 +6,7 @@ import ./fixtures {
 import ./ledger { Ledger }
 import ./meeting { Meeting, Plan }
 import ./model
+import ./puzzle { Puzzle }
 import ./requests { Request }
 import ./screens { draw, smallest, unboxed }
 import ./sitting { Sitting }

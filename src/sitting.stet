@@ -1,9 +1,9 @@
 // What the chair can do before the gavel falls. Nothing here is final, except a sounding.
-import ./dealer { Puzzle }
 import ./forecast { Ending, Outlook, Stances }
 import ./ledger
 import ./meeting { Meeting, Plan, soundings }
 import ./members { Seat, seats }
+import ./puzzle { Puzzle }
 import ./voting { Motion, no_deals }
 
 pub type Sitting {

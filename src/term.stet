@@ -1,10 +1,12 @@
 // A term of office: six meetings, with the ledger carried from each to the next.
 import random
-import ./dealer { Puzzle, Round }
+import ./dealer
 import ./forecast { Ending }
 import ./ledger { Change, Ledger }
 import ./meeting { Plan, could_be }
 import ./members { Seat, seats }
+import ./puzzle { Puzzle }
+import ./rounds { Round }
 import ./sitting { Sitting }
 import ./voting { Minutes }
 
