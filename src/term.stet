@@ -1,6 +1,7 @@
 // A term of office: six meetings, with the ledger carried from each to the next.
 import random
 import ./dealer
+import ./fairness
 import ./forecast { Ending }
 import ./ledger { Change, Ledger }
 import ./meeting { Plan, could_be }
@@ -145,8 +146,8 @@ pub fn Term.open_meeting(self) -> Sitting? {
   claim (result is none) == (@records.size >= Round.all.size)
   claim if result is some(opened) { opened.puzzle.meeting.ledger == @ledger() }
   claim if result is some(opened) { opened.puzzle.meeting.is_last == (@records.size == 5) }
-  claim if result is some(opened) { dealer.is_fair(opened.puzzle) and opened.is_untouched() }
-  claim if result is some(opened) { dealer.has_fair_request(opened.puzzle) }
+  claim if result is some(opened) { fairness.is_fair(opened.puzzle) and opened.is_untouched() }
+  claim if result is some(opened) { fairness.has_fair_request(opened.puzzle) }
 
   round = try Round.all.get(@records.size)
   var rng = random.stream(@seed, @records.size)
