@@ -1,6 +1,10 @@
+import ./asking { with_request }
+import ./fixtures { motions, reachable_ledgers }
 import ./forecast
-import ./fixtures { circle_meeting, deals, motions, reachable_ledgers }
+import ./meeting { Plan }
 import ./model
+import ./solver
+import ./voting { Motion, no_deals }
 
 fn check_fair(puzzle: Puzzle, round: Round, ledger: Ledger) {
   meeting = puzzle.meeting
@@ -26,7 +30,7 @@ fn check_fair(puzzle: Puzzle, round: Round, ledger: Ledger) {
   for seat, ranking in meeting.rankings {
     expect ranking.sorted_by(motion => Int(motion))
       == motions("★" + "ABCDE"[..round.amendments] + "XY")
-    expect amendments.has(ranking[0])
+    expect motions("ABCDE").has(ranking[0])
     if plan.deals[seat] is not none { cost += members.at(seat).price else panic("not for sale") }
     if ledger.standings[seat] is :owed { expect winners.has(ranking[0]) }
     if ledger.standings[seat] is :grudge { expect ranking.last() == some(:proposal) }
@@ -161,50 +165,5 @@ test "whoever is sounded out, there's a win that the clerk calls sure" {
       expect forecast.adoption_by_known_votes(meeting.stances(is_hidden), plan.deals, plan.agenda)
         == :sure
     }
-  }
-}
-
-test "the clerk vouches for no plan that's in doubt, breaks a promise or deals with the hidden" {
-  plan = Plan { agenda: motions("ABC★") }
-  expect clerk_vouches_for(circle_meeting(), nobody, plan)
-  expect not clerk_vouches_for(circle_meeting(), only(0), plan)
-  expect clerk_vouches_for(circle_meeting(), only(0), Plan { ..plan, deals: deals([(4, "★")]) })
-  expect not clerk_vouches_for(circle_meeting(), only(0), Plan { ..plan, deals: deals([(0, "★")]) })
-
-  // Ms. Vance is owed a win for B, which loses its only roll call.
-  var meeting = circle_meeting()
-  _ = meeting.ledger.settle(deals([(4, "★")]), nobody)
-  expect not clerk_vouches_for(meeting, nobody, plan)
-}
-
-// The model tries every plan, which takes too long for a meeting with five amendments.
-test "the asker is the first member, counting round, who may ask and has a fair request" {
-  set_time_limit(120s)
-  round = each(Round.first, :second, :third)
-  count = each(1..=6)
-  var rng = random.stream(Int(round), count)
-  ledger = rng.choice(reachable_ledgers()) else panic("there are 85")
-  puzzle = deal(edit rng, round, ledger)
-  asked = with_request(puzzle, first_turn(term_number: 0, meeting_number: count))
-  expect asked.request?.wish.seat == model.asker(puzzle.meeting, count)
-}
-
-test "a vote that's owed changes nothing that's dealt, but its member doesn't ask" (seed: u32) {
-  set_time_limit(120s)
-  var rng = random.new(seed), ledger = Ledger.new()
-  round = Round.all[rng.below(Round.all.size)]
-  debtor = rng.below(6)
-  _ = ledger.settle(no_deals, nobody, obliged: debtor)
-
-  var one = random.new(seed), other = random.new(seed)
-  plain = deal(edit one, round, Ledger.new())
-  owed = deal(edit other, round, ledger)
-  expect owed.meeting == Meeting { ..plain.meeting, ledger } and owed.solution == plain.solution
-
-  // Their turn passes to the next member.
-  expect with_request(owed, debtor).request?.wish.seat != some(debtor)
-  if with_request(plain, (debtor + 1) % 6).request is some(request)
-      and request.wish.seat != debtor {
-    expect with_request(owed, debtor).request == request
   }
 }

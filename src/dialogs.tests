@@ -1,4 +1,5 @@
 import random
+import ./asking
 import ./dealer
 import ./disputes { Dispute }
 import ./fixtures { reachable_ledgers }
@@ -28,7 +29,7 @@ test "a briefing says just what's owed and asked, and by whom, whatever the stat
     else panic("there are disputes")
   for index, ledger in reachable_ledgers() {
     var rng = random.stream(Int(round), index)
-    puzzle = dealer.with_request(dealer.deal(edit rng, round, ledger), index % 6)
+    puzzle = asking.with_request(dealer.deal(edit rng, round, ledger), index % 6)
 
     var lines = List<Text>()
     for seat, standing in ledger.standings {

@@ -1,5 +1,6 @@
 // Short ways to write rankings, agendas and meetings in tests.
 import random { Rng }
+import ./asking
 import ./dealer
 import ./ledger { Ledger }
 import ./meeting { Meeting, Plan }
@@ -102,7 +103,7 @@ pub fn random_sitting(edit rng: Rng) -> Sitting {
 
   round = Round.all[rng.below(Round.all.size)]
   puzzle = dealer.deal(edit rng, round, ledger)
-  Sitting.new(dealer.with_request(puzzle, rng.below(6)))
+  Sitting.new(asking.with_request(puzzle, rng.below(6)))
 }
 
 // Every ledger that a term can reach: each affordable set of creditors, with any of them aggrieved.

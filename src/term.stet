@@ -1,5 +1,6 @@
 // A term of office: six meetings, with the ledger carried from each to the next.
 import random
+import ./asking
 import ./dealer
 import ./fairness
 import ./forecast { Ending }
@@ -152,8 +153,8 @@ pub fn Term.open_meeting(self) -> Sitting? {
   round = try Round.all.get(@records.size)
   var rng = random.stream(@seed, @records.size)
   puzzle = dealer.deal(edit rng, round, @ledger())
-  first_seat = dealer.first_turn(@seed, meeting_number: @records.size + 1)
-  Sitting.new(dealer.with_request(puzzle, first_seat))
+  first_seat = asking.first_turn(@seed, meeting_number: @records.size + 1)
+  Sitting.new(asking.with_request(puzzle, first_seat))
 }
 
 // The sitting is of the meeting that this term holds next, whatever moves have been made in it.

@@ -1,0 +1,15 @@
+import ./fixtures { circle_meeting, deals, motions }
+import ./members { only }
+
+test "the clerk vouches for no plan that's in doubt, breaks a promise or deals with the hidden" {
+  plan = Plan { agenda: motions("ABC★") }
+  expect clerk_vouches_for(circle_meeting(), nobody, plan)
+  expect not clerk_vouches_for(circle_meeting(), only(0), plan)
+  expect clerk_vouches_for(circle_meeting(), only(0), Plan { ..plan, deals: deals([(4, "★")]) })
+  expect not clerk_vouches_for(circle_meeting(), only(0), Plan { ..plan, deals: deals([(0, "★")]) })
+
+  // Ms. Vance is owed a win for B, which loses its only roll call.
+  var meeting = circle_meeting()
+  _ = meeting.ledger.settle(deals([(4, "★")]), nobody)
+  expect not clerk_vouches_for(meeting, nobody, plan)
+}
