@@ -32,7 +32,7 @@ fn check_fair(puzzle: Puzzle, round: Round, ledger: Ledger) {
       == motions("★" + "ABCDE"[..round.amendments] + "XY")
     expect motions("ABCDE").has(ranking[0])
     if plan.deals[seat] is not none { cost += members.at(seat).price else panic("not for sale") }
-    if ledger.standings[seat] is :owed { expect winners.has(ranking[0]) }
+    if ledger.standings[seat] is :awaits_support { expect winners.has(ranking[0]) }
     if ledger.standings[seat] is :grudge { expect ranking.last() == some(:proposal) }
   }
 
@@ -45,7 +45,7 @@ fn check_needs_no_guess(meeting: Meeting, round: Round) {
   expect private.size == 2 or (private.size == 3 and Int(round) >= 2)
   expect private.all(seat => meeting.ledger.standings[seat] is :square)
 
-  owed = all_seats().filter(seat => meeting.ledger.standings[seat] is :owed)
+  owed = all_seats().filter(seat => meeting.ledger.standings[seat] is :awaits_support)
   promised = owed.map(seat => meeting.rankings[seat][0])
   for sounded in pairs(private) {
     hidden = private.filter(seat => not sounded.has(seat))

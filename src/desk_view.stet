@@ -227,24 +227,25 @@ fn terms(desk: Desk, stances: Stances, seat: Seat) -> List<Run> {
   meeting = desk.sitting.meeting()
   price = members.at(seat).price else return [run("Not for sale", muted)]
   favors = price.with_noun("favor", "favors")
-  owes_vote = meeting.ledger.owes_vote[seat]
+  owes_chair_a_vote = meeting.ledger.owes_chair_a_vote[seat]
   if plan.deals[seat] is some(backed) {
     if plan.is_called_in[seat] { return [run("Vote called in: backs ", good), letter(backed)] }
-    lead = if owes_vote { "Owes a vote;" } else { "Deal:" }
+    lead = if owes_chair_a_vote { "Owes a vote;" } else { "Deal:" }
     return [run("{lead} backs ", good), letter(backed), run(" for {favors}", good)]
   }
 
   favorite = meeting.favorite(seat)
   grievance: List<Run> = match meeting.ledger.standings[seat] {
-    :square if owes_vote => return [run("Owes a vote (c); ", good), run("asks {favors}", muted)]
+    :square if owes_chair_a_vote =>
+      return [run("Owes a vote (c); ", good), run("asks {favors}", muted)]
     :square => return [run("Asks {favors}", muted)]
-    :owed if owes_vote => [
+    :awaits_support if owes_chair_a_vote => [
       run("Owes a vote; ", good),
       run("owed ", wary),
       letter(favorite),
       run(" win", wary),
     ]
-    :owed => [run("Owed a win for ", wary), letter(favorite)]
+    :awaits_support => [run("Owed a win for ", wary), letter(favorite)]
     :grudge => [run("Grudge till a win for ", bad), letter(favorite)]
   }
 

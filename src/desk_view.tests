@@ -201,16 +201,16 @@ fn check_member_row(line: Str, sitting: Sitting, seat: Seat) {
 
   said = columns(line, 45, 78)
   price = model.prices[seat]
-  owes_vote = meeting.ledger.owes_vote[seat]
+  owes_chair_a_vote = meeting.ledger.owes_chair_a_vote[seat]
   debt = match meeting.ledger.standings[seat] {
-    :owed if owes_vote => "Owes a vote; owed {ranking[0]} win"
-    :owed => "Owed a win for {ranking[0]}"
+    :awaits_support if owes_chair_a_vote => "Owes a vote; owed {ranking[0]} win"
+    :awaits_support => "Owed a win for {ranking[0]}"
     :grudge => "Grudge till a win for {ranking[0]}"
     :square => {
       expect said.starts_with(match plan.deals[seat] {
         some(backed) if plan.is_called_in[seat] => "Vote called in: backs {backed.letter}"
-        some(backed) if owes_vote => "Owes a vote; backs {backed.letter} for {price} favor"
-        none if owes_vote => "Owes a vote (c); asks {price} favor"
+        some(backed) if owes_chair_a_vote => "Owes a vote; backs {backed.letter} for {price} favor"
+        none if owes_chair_a_vote => "Owes a vote (c); asks {price} favor"
         some(backed) => "Deal: backs {backed.letter} for {price} favor"
         none => if seat == 6 { "Not for sale" } else { "Asks {price} favor" }
       })

@@ -71,7 +71,7 @@ pub fn briefing(desk: Desk) -> Bool {
       favorite = meeting.favorite(seat).letter
       match meeting.ledger.standings[seat] {
         :square => {}
-        :owed => ui.text(
+        :awaits_support => ui.text(
           "You promised {name} that their favorite, {favorite}, would win a roll call today.",
           style: wary,
         )

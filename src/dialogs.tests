@@ -34,7 +34,7 @@ test "a briefing says just what's owed and asked, and by whom, whatever the stat
     var lines = List<Text>()
     for seat, standing in ledger.standings {
       favorite = puzzle.meeting.rankings[seat][0].letter
-      if standing is :owed {
+      if standing is :awaits_support {
         lines.push(
           "You promised {model.names[seat]} that their favorite, {favorite}, would win a roll call today."
         )

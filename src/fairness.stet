@@ -23,7 +23,7 @@ pub spec fn has_fair_request(puzzle: Puzzle) -> Bool {
     seat = request.wish.seat
     not meeting.is_last
       and meeting.ledger.standings[seat] == :square
-      and not meeting.ledger.owes_vote[seat]
+      and not meeting.ledger.owes_chair_a_vote[seat]
       and request.favorite == meeting.rankings[seat][0]
       and is_granted_without_guess(meeting, request)
   }
@@ -47,7 +47,7 @@ pub spec fn is_sure_win(meeting: Meeting, is_hidden: [Bool; seats], plan: Plan) 
 spec fn wins_honestly(rankings: Rankings, ledger: Ledger, plan: Plan) -> Bool {
   minutes = voting.hold_votes(rankings, plan.deals, plan.agenda)
   minutes.adopted == :proposal and every seat in 0..seats {
-    ledger.standings[seat] != :owed or minutes.has_win_for(rankings[seat][0])
+    ledger.standings[seat] != :awaits_support or minutes.has_win_for(rankings[seat][0])
   }
 }
 

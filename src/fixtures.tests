@@ -83,7 +83,7 @@ pub fn meddle(edit rng: Rng, edit sitting: Sitting) {
 // Tries to call in some of the votes that are owed, each for a motion that's chosen at random.
 fn call_in_votes(edit rng: Rng, edit sitting: Sitting) {
   for seat in 0..seats {
-    if not sitting.puzzle.meeting.ledger.owes_vote[seat] or rng.chance(0.5) { continue }
+    if not sitting.puzzle.meeting.ledger.owes_chair_a_vote[seat] or rng.chance(0.5) { continue }
     sitting.sound_out(seat) catch _ {}
     sitting.call_in(seat, rng.below(sitting.plan.agenda.size)) catch _ {}
   }

@@ -33,9 +33,9 @@ test "a vote that's owed outlasts a kept promise, and a grudge cancels it for go
   is_kept = each(true, false)
   var ledger = Ledger.new()
   _ = ledger.settle(deals([(2, "★")]), nobody, obliged: 2)
-  expect ledger.owes_vote == [false, false, true, false, false, false, false]
+  expect ledger.owes_chair_a_vote == [false, false, true, false, false, false, false]
   _ = ledger.settle(no_deals, [is_kept; seats])
   _ = ledger.settle(no_deals, everybody)
-  expect ledger.standings[2] == :square and ledger.owes_vote[2] == is_kept
+  expect ledger.standings[2] == :square and ledger.owes_chair_a_vote[2] == is_kept
   expect ledger.may_ask(2) != is_kept
 }

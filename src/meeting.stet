@@ -113,11 +113,11 @@ pub spec fn Meeting.has_backers_for(self, plan: Plan) -> Bool {
 }
 
 // Every vote that's called in is for a deal, with a member who owes it and isn't owed support.
-pub spec fn Meeting.is_owed_votes_for(self, plan: Plan) -> Bool {
+pub spec fn Meeting.allows_call_ins_of(self, plan: Plan) -> Bool {
   every seat in 0..seats {
     if plan.is_called_in[seat] {
       plan.deals[seat] is not none
-        and @ledger.owes_vote[seat]
+        and @ledger.owes_chair_a_vote[seat]
         and @ledger.standings[seat] == :square
     }
   }
@@ -130,7 +130,7 @@ pub fn Meeting.allows(self, plan: Plan) -> Bool {
   claim result
     == (@allows_agenda(plan.agenda)
       and @ledger.can_afford(plan.bought())
-      and @is_owed_votes_for(plan)
+      and @allows_call_ins_of(plan)
       and @has_backers_for(plan)
       and private_deals <= 2)
 
@@ -178,12 +178,13 @@ pub fn Meeting.supported(self, minutes: Minutes) -> [Bool; seats] {
 // The favorite of each member who's owed support.
 pub fn Meeting.promises(self) -> Promises {
   claim every seat in 0..seats {
-    result[seat] == if @ledger.standings[seat] == :owed { some(@rankings[seat][0]) } else { none }
+    result[seat]
+      == if @ledger.standings[seat] == :awaits_support { some(@rankings[seat][0]) } else { none }
   }
 
   var promises: Promises = [none; seats]
   for seat in 0..seats {
-    if @ledger.standings[seat] is :owed { promises[seat] = @favorite(seat) }
+    if @ledger.standings[seat] is :awaits_support { promises[seat] = @favorite(seat) }
   }
 
   promises
@@ -193,13 +194,13 @@ pub fn Meeting.promises(self) -> Promises {
 pub fn Meeting.promised(self) -> List<Motion> {
   claim every motion: Motion {
     result.has(motion) == any seat in 0..seats {
-      @ledger.standings[seat] == :owed and @rankings[seat][0] == motion
+      @ledger.standings[seat] == :awaits_support and @rankings[seat][0] == motion
     }
   }
 
   var motions = List<Motion>()
   for seat in 0..seats {
-    if @ledger.standings[seat] is :owed { motions.push_unique(@favorite(seat)) }
+    if @ledger.standings[seat] is :awaits_support { motions.push_unique(@favorite(seat)) }
   }
 
   motions

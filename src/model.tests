@@ -128,7 +128,7 @@ pub fn is_sure_and_honest(meeting: Meeting, hidden: [Seat], plan: Plan) -> Bool 
   if sure_votes(meeting, hidden, plan).any(votes => votes <= 3) { return false }
   won = winners(meeting, plan.agenda, plan.deals)
   for seat, standing in meeting.ledger.standings {
-    if standing is :owed and not won.has(meeting.rankings[seat][0]) { return false }
+    if standing is :awaits_support and not won.has(meeting.rankings[seat][0]) { return false }
   }
 
   won.last() == some(:proposal) and hidden.all(seat => plan.deals[seat] is none)
@@ -225,7 +225,7 @@ pub fn asker(meeting: Meeting, count: Int) -> Seat? {
   for _ in 0..6 {
     seat = Seat(number - 1)
     if meeting.ledger.standings[seat] is :square
-        and not meeting.ledger.owes_vote[seat]
+        and not meeting.ledger.owes_chair_a_vote[seat]
         and not grants(meeting, seat, Plan { agenda: meeting.dealt })
         and left_hidden(meeting).all(hidden => can_grant(meeting, hidden, seat)) {
       return seat
@@ -241,7 +241,7 @@ pub fn asker(meeting: Meeting, count: Int) -> Seat? {
 pub data Books {
   standings: [Standing; seats] = [:square; seats],
   favors: Int = 4,
-  owes_vote: [Bool; seats] = [false; seats],
+  owes_chair_a_vote: [Bool; seats] = [false; seats],
 }
 
 // Enters a meeting as it stood at the gavel, and returns its points.
@@ -259,26 +259,26 @@ fn Books.enter_as(edit self, sitting: Sitting, meeting: Meeting) -> Int {
   var points = if won.last() == some(:proposal) { 10 + @favors + (2 - sounded) } else { 0 }
   for seat in 0..seats {
     if plan.is_called_in[seat] {
-      expect @owes_vote[seat] and @standings[seat] is :square
-      @owes_vote[seat] = false
+      expect @owes_chair_a_vote[seat] and @standings[seat] is :square
+      @owes_chair_a_vote[seat] = false
     }
   }
 
   if sitting.puzzle.request is some(request) and grants(meeting, request.wish.seat, plan) {
     points += 3
-    @owes_vote[request.wish.seat] = true
+    @owes_chair_a_vote[request.wish.seat] = true
   }
 
   for seat in 0..seats {
     if @standings[seat] is :square {
-      if paid_for(plan)[seat] is not none { @standings[seat] = :owed }
+      if paid_for(plan)[seat] is not none { @standings[seat] = :awaits_support }
     } else if won.has(meeting.rankings[seat][0]) {
       @favors += prices[seat]
       @standings[seat] = :square
     } else {
-      if @standings[seat] is :owed { points -= 4 }
+      if @standings[seat] is :awaits_support { points -= 4 }
       @standings[seat] = :grudge
-      @owes_vote[seat] = false
+      @owes_chair_a_vote[seat] = false
     }
   }
 
@@ -288,7 +288,12 @@ fn Books.enter_as(edit self, sitting: Sitting, meeting: Meeting) -> Int {
 // What the gavel would score now, if the members had this meeting's rankings.
 pub fn score(sitting: Sitting, meeting: Meeting) -> Int {
   was = meeting.ledger
-  var books = Books { standings: was.standings, favors: was.favors, owes_vote: was.owes_vote }
+  var books = Books {
+    standings: was.standings,
+    favors: was.favors,
+    owes_chair_a_vote: was.owes_chair_a_vote,
+  }
+
   books.enter_as(sitting, meeting)
 }
 

@@ -49,7 +49,7 @@ fn legacy_panel(term: Term) {
       name = members.at(seat).title
       match standings[seat] {
         :square => {}
-        :owed => ui.text("{name} will be calling on your successor.", style: wary)
+        :awaits_support => ui.text("{name} will be calling on your successor.", style: wary)
         :grudge => ui.text("{name} doesn't come to your leaving party.", style: bad)
       }
     }

@@ -43,7 +43,7 @@ fn check_review(seed: u32, well_played: Int) {
   expected.push(epitaph(carried, books.standings.has(:grudge)))
   for seat, standing in books.standings {
     name = model.names[seat]
-    if standing is :owed { expected.push("{name} will be calling on your successor.") }
+    if standing is :awaits_support { expected.push("{name} will be calling on your successor.") }
     if standing is :grudge { expected.push("{name} doesn't come to your leaving party.") }
   }
 

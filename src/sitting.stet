@@ -19,7 +19,7 @@ pub type Sitting {
   // The chair never promises more than the favors in hand.
   claim @puzzle.meeting.ledger.can_afford(@plan.bought())
   // Nor is a vote called in that isn't owed.
-  claim @puzzle.meeting.is_owed_votes_for(@plan)
+  claim @puzzle.meeting.allows_call_ins_of(@plan)
   // A deal in force is for a motion on the agenda, which its member doesn't rank last.
   claim @puzzle.meeting.has_backers_for(@plan)
   // Only a private member is hidden, and nobody who's hidden has made a deal.
@@ -197,7 +197,7 @@ pub fn Sitting.sound_out(edit self, seat: Seat) {
 pub fn Sitting.refusal_to_trade(self, seat: Seat) -> Refusal? {
   if members.at(seat).price is none { return :never_trades }
   match @meeting().ledger.standings[seat] {
-    :owed => :awaits_support
+    :awaits_support => :awaits_support
     :grudge => :holds_grudge
     :square => if @is_hidden[seat] { :not_sounded_out } else { none }
   }
@@ -277,14 +277,14 @@ pub fn Sitting.call_in(edit self, seat: Seat, position: Size) {
 
   // A deal's other rules apply, but the favors in hand make no difference.
   claim succeeds
-    == (@puzzle.meeting.ledger.owes_vote[seat]
+    == (@puzzle.meeting.ledger.owes_chair_a_vote[seat]
       and @puzzle.meeting.ledger.price(seat) is not none
       and not @is_hidden[seat]
       and @puzzle.meeting.would_back(seat, @plan.agenda[position]))
 
   claim if @is_hidden[seat] { never (fails Refusal.ranks_it_last) }
 
-  if not @meeting().ledger.owes_vote[seat] { fail Refusal.owes_no_vote }
+  if not @meeting().ledger.owes_chair_a_vote[seat] { fail Refusal.owes_no_vote }
   motion = @plan.agenda[position]
   if @refusal_to_back(seat, motion) is some(refusal) { fail refusal }
   @plan.deals[seat] = motion

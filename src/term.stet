@@ -73,7 +73,7 @@ pub fn Record.is_missed(self) -> Bool { @puzzle.request is not none and not @is_
 
 // This member owed the chair a vote, and their new grudge has canceled it.
 pub fn Record.cancels_vote(self, seat: Seat) -> Bool {
-  @puzzle.meeting.ledger.owes_vote[seat] and @changes[seat] is :promise_broken
+  @puzzle.meeting.ledger.owes_chair_a_vote[seat] and @changes[seat] is :promise_broken
 }
 
 pub fn Record.count(self, change: Change) -> Int { @changes.count(each => each == change) }
@@ -175,7 +175,7 @@ pub fn Term.bang_gavel(edit self, sitting: Sitting) -> Record {
 
   // Each deal is carried forward as a debt, unless it's for a vote that was called in.
   claim every seat in 0..seats {
-    (@ledger().standings[seat] == :owed)
+    (@ledger().standings[seat] == :awaits_support)
       == (sitting.plan.deals[seat] is not none and not sitting.plan.is_called_in[seat])
   }
 
@@ -194,14 +194,16 @@ pub fn Term.bang_gavel(edit self, sitting: Sitting) -> Record {
     spec is_earned = sitting.puzzle.request is some(request)
       and request.wish.seat == seat
       and request.is_granted_by(result.minutes)
-    spec is_saved = (old self).ledger().owes_vote[seat] and not sitting.plan.is_called_in[seat]
-    @ledger().owes_vote[seat] == ((is_earned or is_saved) and @ledger().standings[seat] != :grudge)
+    spec is_saved =
+      (old self).ledger().owes_chair_a_vote[seat] and not sitting.plan.is_called_in[seat]
+    @ledger().owes_chair_a_vote[seat]
+      == ((is_earned or is_saved) and @ledger().standings[seat] != :grudge)
   }
 
   // A vote that's called in was owed, and no longer is, so it can't be used twice.
   claim every seat in 0..seats {
     if sitting.plan.is_called_in[seat] {
-      (old self).ledger().owes_vote[seat] and not @ledger().owes_vote[seat]
+      (old self).ledger().owes_chair_a_vote[seat] and not @ledger().owes_chair_a_vote[seat]
     }
   }
 

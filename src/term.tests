@@ -71,7 +71,7 @@ test "the favors, debts, grudges and points of a term agree with a plain model" 
     points += books.enter(sitting)
     _ = term.bang_gavel(sitting)
     expect term.ledger().standings == books.standings and term.ledger().favors == books.favors
-    expect term.ledger().owes_vote == books.owes_vote and term.points() == points
+    expect term.ledger().owes_chair_a_vote == books.owes_chair_a_vote and term.points() == points
   }
 }
 
@@ -100,7 +100,7 @@ fn first_meeting(seed: u32, agenda: Str, backers: [(Seat, Str)]) -> Text {
   arrange(edit sitting, Plan { agenda: motions(agenda), deals: deals(backers) })
   record = term.bang_gavel(sitting)
   asker = record.puzzle.request?.wish.seat else panic("nobody asked")
-  fate = if term.ledger().owes_vote[asker] { "granted" } else { "missed" }
+  fate = if term.ledger().owes_chair_a_vote[asker] { "granted" } else { "missed" }
   "{model.names[asker]} {fate}, {record.minutes.adopted.letter} adopted, {record.points()}"
 }
 
