@@ -1,10 +1,9 @@
 import random
 import ./dealer { deal }
-import ./fixtures { reachable_ledgers }
+import ./fixtures { grant_request, reachable_ledgers }
 import ./ledger { Ledger }
 import ./model
 import ./rounds { Round }
-import ./voting { no_deals }
 
 // The model tries every plan, which takes too long for a meeting with five amendments.
 test "the asker is the first member, counting round, who may ask and has a fair request" {
@@ -23,7 +22,7 @@ test "a vote that's owed changes nothing that's dealt, but its member doesn't as
   var rng = random.new(seed), ledger = Ledger.new()
   round = Round.all[rng.below(Round.all.size)]
   debtor = rng.below(6)
-  _ = ledger.settle(no_deals, nobody, obliged: debtor)
+  grant_request(edit ledger, debtor)
 
   var one = random.new(seed), other = random.new(seed)
   plain = deal(edit one, round, Ledger.new())

@@ -1,7 +1,7 @@
 import random
 import extra/tui { Frame }
 import ./disputes { Dispute }
-import ./fixtures { circle_puzzle, deals, meddle, motions, random_sitting }
+import ./fixtures { circle_puzzle, deals, make_promises, meddle, motions, random_sitting }
 import ./ledger { Ledger }
 import ./meeting { Plan }
 import ./model
@@ -89,7 +89,7 @@ test "r puts back the agenda and the favors" {
 
 test "a debt shows whether the agenda will meet it" {
   var ledger = Ledger.new()
-  _ = ledger.settle(deals([(4, "★")]), [false; seats])
+  make_promises(edit ledger, deals([(4, "★")]))
   var desk = circle_desk(ledger)
   expect press(edit desk, "1s2s").contains("Owed a win for B ✗ unmet")
   expect press(edit desk, "jl").contains("Owed a win for B ✓ met")

@@ -4,7 +4,7 @@ import ./asking
 import ./dealer
 import ./ledger { Ledger }
 import ./meeting { Meeting, Plan }
-import ./members { Seat, seats }
+import ./members { Seat, nobody, seats }
 import ./puzzle { Puzzle }
 import ./rounds { Round }
 import ./sitting { Sitting }
@@ -32,6 +32,17 @@ pub fn deals(backers: [(Seat, Str)]) -> Deals {
   var made = no_deals
   for (seat, letter) in backers { made[seat] = motions(letter)[0] }
   made
+}
+
+// Settles a meeting at which the chair bought these votes. No favorite won a roll call at it, so
+// any earlier promise becomes a grudge.
+pub fn make_promises(edit ledger: Ledger, bought: Deals) {
+  _ = ledger.settle(bought, supported: nobody, obliged: none, is_called_in: nobody)
+}
+
+// The same, for a meeting with no deals, which left this member owing the chair a vote.
+pub fn grant_request(edit ledger: Ledger, asker: Seat) {
+  _ = ledger.settle(no_deals, supported: nobody, obliged: asker, is_called_in: nobody)
 }
 
 // The circle, with three private members.
@@ -92,13 +103,11 @@ fn call_in_votes(edit rng: Rng, edit sitting: Sitting) {
 // A meeting of any round, as the dealer makes it, and often with debts, grudges or a request.
 pub fn random_sitting(edit rng: Rng) -> Sitting {
   var ledger = Ledger.new()
-  for _ in 0..rng.below(4) {
-    _ = ledger.settle(no_deals, [false; seats], obliged: rng.below(6))
-  }
+  for _ in 0..rng.below(4) { grant_request(edit ledger, rng.below(6)) }
 
   for _ in 0..2 {
     bought = deals([(rng.below(seats), "★")])
-    if rng.chance(0.7) and ledger.can_afford(bought) { _ = ledger.settle(bought, [false; seats]) }
+    if rng.chance(0.7) and ledger.can_afford(bought) { make_promises(edit ledger, bought) }
   }
 
   round = Round.all[rng.below(Round.all.size)]
@@ -118,7 +127,7 @@ pub fn reachable_ledgers() -> List<Ledger> {
 
       var ledger = copy found[next]
       if ledger.can_afford(bought) {
-        _ = ledger.settle(bought, [false; seats])
+        make_promises(edit ledger, bought)
         found.push_unique(ledger)
       }
     }

@@ -1,4 +1,4 @@
-import ./fixtures { circle_meeting, deals, motions }
+import ./fixtures { circle_meeting, deals, make_promises, motions }
 import ./members { only }
 
 test "the clerk vouches for no plan that's in doubt, breaks a promise or deals with the hidden" {
@@ -10,6 +10,6 @@ test "the clerk vouches for no plan that's in doubt, breaks a promise or deals w
 
   // Ms. Vance is owed a win for B, which loses its only roll call.
   var meeting = circle_meeting()
-  _ = meeting.ledger.settle(deals([(4, "★")]), nobody)
+  make_promises(edit meeting.ledger, deals([(4, "★")]))
   expect not clerk_vouches_for(meeting, nobody, plan)
 }

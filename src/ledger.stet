@@ -96,13 +96,14 @@ pub fn Ledger.can_afford(self, deals: Deals) -> Bool {
 }
 
 // Closes the books on a meeting. `deals` are those that were paid for in favors. `supported` says
-// whose favorite won a roll call, and `obliged` whose request was granted.
+// whose favorite won a roll call, `obliged` whose request was granted, and `is_called_in` who cast
+// a vote that they owed the chair.
 pub fn Ledger.settle(
   edit self,
   deals: Deals,
   supported: [Bool; seats],
-  obliged: Seat? = none,
-  is_called_in: [Bool; seats] = [false; seats],
+  obliged: Seat?,
+  is_called_in: [Bool; seats],
 ) -> [Change; seats] {
   require @can_afford(deals)
 

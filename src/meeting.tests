@@ -1,4 +1,4 @@
-import ./fixtures { circle_meeting, deals, motions }
+import ./fixtures { circle_meeting, deals, grant_request, motions }
 
 fn allows(agenda: Str, backers: [(Seat, Str)]) -> Bool {
   circle_meeting().allows(Plan { agenda: motions(agenda), deals: deals(backers) })
@@ -29,7 +29,7 @@ test "a vote that's called in takes no favors, and has to be owed" {
   var plan = Plan { agenda: motions("ABC★"), deals: deals([(3, "★"), (4, "★"), (5, "★")]) }
   plan.is_called_in[5] = true
   expect not meeting.allows(plan)
-  _ = meeting.ledger.settle(no_deals, [false; seats], obliged: 5)
+  grant_request(edit meeting.ledger, 5)
   expect meeting.allows(plan)
 }
 

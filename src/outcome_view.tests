@@ -1,7 +1,8 @@
 import random
 import ./disputes
 import ./fixtures {
-  arrange, circle_meeting, circle_puzzle, deals, meddle, motions, random_sitting, rankings,
+  arrange, circle_meeting, circle_puzzle, deals, grant_request, make_promises, meddle, motions,
+  random_sitting, rankings,
 }
 import ./ledger { Ledger }
 import ./meeting { Meeting, Plan }
@@ -81,8 +82,8 @@ test "after a defeat, a broken promise or a missed request, the plan shown does 
 
 test "the corridor says what became of each debt and grudge, and what that scored" {
   var ledger = Ledger.new()
-  _ = ledger.settle(deals([(0, "A")]), [false; seats])
-  _ = ledger.settle(deals([(1, "A"), (4, "A")]), [false; seats])
+  make_promises(edit ledger, deals([(0, "A")]))
+  make_promises(edit ledger, deals([(1, "A"), (4, "A")]))
   var sitting = Sitting.new(circle_puzzle(ledger))
   arrange(edit sitting, Plan { agenda: motions("ABC★") })
   screen = screen_for(sitting)
@@ -99,8 +100,8 @@ test "the corridor says what became of each debt and grudge, and what that score
 
 test "the fullest corridor fits, with three broken promises that each cancel a vote" {
   var ledger = Ledger.new()
-  for seat in [0, 1, 3] { _ = ledger.settle(deals([]), [false; seats], obliged: seat) }
-  _ = ledger.settle(deals([(0, "A"), (1, "A"), (3, "A")]), [false; seats])
+  for seat in [0, 1, 3] { grant_request(edit ledger, seat) }
+  make_promises(edit ledger, deals([(0, "A"), (1, "A"), (3, "A")]))
 
   // B beats ★ and A beats B, but C beats them both, and ★ beats C and X.
   orders = rankings("AB★CXY AB★CXY CAB★XY B★CAXY C★ABXY CAB★XY ★CABXY")

@@ -1,4 +1,4 @@
-import ./fixtures { circle_puzzle, deals, motions }
+import ./fixtures { circle_puzzle, deals, grant_request, make_promises, motions }
 import ./ledger { Ledger }
 import ./voting { no_deals }
 
@@ -27,8 +27,8 @@ test "soundings run out, and starting over doesn't bring them back" {
 
 test "each refusal to trade has its reason" {
   var ledger = Ledger.new()
-  _ = ledger.settle(deals([(0, "A")]), [false; seats])
-  _ = ledger.settle(deals([(1, "A")]), [false; seats])
+  make_promises(edit ledger, deals([(0, "A")]))
+  make_promises(edit ledger, deals([(1, "A")]))
   var sitting = Sitting.new(circle_puzzle(ledger))
   sitting.set_decoy(:y)
   expect sitting.bargain(0, 1) fails :holds_grudge
@@ -52,8 +52,8 @@ test "a deal can be changed at no extra cost, or called off" {
 // These members owe a vote, and the chair has then bought a vote from each of `creditors`.
 fn owed_votes(debtors: [Seat], creditors: [(Seat, Str)]) -> Sitting {
   var ledger = Ledger.new()
-  for seat in debtors { _ = ledger.settle(no_deals, [false; seats], obliged: seat) }
-  _ = ledger.settle(deals(creditors), [false; seats])
+  for seat in debtors { grant_request(edit ledger, seat) }
+  make_promises(edit ledger, deals(creditors))
   Sitting.new(circle_puzzle(ledger))
 }
 

@@ -1,4 +1,6 @@
-import ./fixtures { arrange, circle_meeting, circle_puzzle, deals, meddle, motions, random_sitting }
+import ./fixtures {
+  arrange, circle_meeting, circle_puzzle, deals, make_promises, meddle, motions, random_sitting,
+}
 import ./meeting { Meeting }
 import ./model
 import ./voting { no_deals }
@@ -134,7 +136,7 @@ test "a plan's worth is one number if the hidden votes only choose which promise
   // Major Haddock and Ms. Vance are owed wins for B and C, which meet in the first roll call.
   var meeting = circle_meeting()
   meeting.rankings.swap(4, 5)
-  _ = meeting.ledger.settle(deals([(3, "★"), (4, "★")]), [false; seats])
+  make_promises(edit meeting.ledger, deals([(3, "★"), (4, "★")]))
   puzzle = Puzzle.checked(meeting, Plan { agenda: motions("ABC★") }) else panic("it's fair")
   var sitting = Sitting.new(puzzle)
   arrange(edit sitting, Plan { agenda: motions("BC★A") })
