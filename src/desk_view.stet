@@ -9,6 +9,7 @@ import ./look { Room, bad, cell, good, letter, marker, muted, run, wary }
 import ./meeting { soundings }
 import ./members { Seat, majority, seats }
 import ./requests { Request }
+import ./sitting { Sitting }
 import ./term { Worth }
 import ./voices
 import ./voting { Deals, Motion }
@@ -215,45 +216,63 @@ fn members_panel(desk: Desk, room: Room) {
       ui.row(() => {
         cell([marker(is_selected), run("{seat + 1} ", muted), name], :weighted(18))
         cell(ranking, :weighted(25))
-        cell(terms(desk, stances, seat), :weighted(33))
+        cell(terms(desk.sitting, stances, seat), :weighted(33))
       })
     }
   })
 }
 
 // Where the chair stands with this member.
-fn terms(desk: Desk, stances: Stances, seat: Seat) -> List<Run> {
-  plan = desk.sitting.plan
-  meeting = desk.sitting.meeting()
+fn terms(sitting: Sitting, stances: Stances, seat: Seat) -> List<Run> {
   price = members.at(seat).price else return [run("Not for sale", muted)]
   favors = price.with_noun("favor", "favors")
-  owes_chair_a_vote = meeting.ledger.owes_chair_a_vote[seat]
-  if plan.deals[seat] is some(backed) {
-    if plan.is_called_in[seat] { return [run("Vote called in: backs ", good), letter(backed)] }
-    lead = if owes_chair_a_vote { "Owes a vote;" } else { "Deal:" }
-    return [run("{lead} backs ", good), letter(backed), run(" for {favors}", good)]
+  ledger = sitting.meeting().ledger
+  words = if ledger.owes_chair_a_vote[seat] {
+    terms_when_owing_a_vote(sitting, seat, favors)
+  } else {
+    usual_terms(sitting, seat, favors)
   }
 
-  favorite = meeting.favorite(seat)
-  grievance: List<Run> = match meeting.ledger.standings[seat] {
-    :square if owes_chair_a_vote =>
-      return [run("Owes a vote (c); ", good), run("asks {favors}", muted)]
-    :square => return [run("Asks {favors}", muted)]
-    :awaits_support if owes_chair_a_vote => [
+  if ledger.standings[seat] is :square { words } else { words + [support(sitting, stances, seat)] }
+}
+
+fn usual_terms(sitting: Sitting, seat: Seat, favors: Str) -> List<Run> {
+  favorite = sitting.meeting().favorite(seat)
+  match (sitting.plan.deals[seat], sitting.meeting().ledger.standings[seat]) {
+    (some(backed), _) => [run("Deal: backs ", good), letter(backed), run(" for {favors}", good)]
+    (none, :square) => [run("Asks {favors}", muted)]
+    (none, :awaits_support) => [run("Owed a win for ", wary), letter(favorite)]
+    (none, :grudge) => [run("Grudge till a win for ", bad), letter(favorite)]
+  }
+}
+
+// A grudge cancels the vote, so this member holds none.
+fn terms_when_owing_a_vote(sitting: Sitting, seat: Seat, favors: Str) -> List<Run> {
+  favorite = sitting.meeting().favorite(seat)
+  match sitting.plan.deals[seat] {
+    some(backed) if sitting.plan.is_called_in[seat] => [
+      run("Vote called in: backs ", good),
+      letter(backed),
+    ]
+    some(backed) => [run("Owes a vote; backs ", good), letter(backed), run(" for {favors}", good)]
+    none if sitting.meeting().ledger.standings[seat] is :awaits_support => [
       run("Owes a vote; ", good),
       run("owed ", wary),
       letter(favorite),
       run(" win", wary),
     ]
-    :awaits_support => [run("Owed a win for ", wary), letter(favorite)]
-    :grudge => [run("Grudge till a win for ", bad), letter(favorite)]
+    none => [run("Owes a vote (c); ", good), run("asks {favors}", muted)]
   }
-
-  outlook = forecast.any_win(stances, plan.deals, plan.agenda, favorite)
-  grievance + [run(" {debt_mark(outlook)}", look.for_outlook(outlook))]
 }
 
-table debt_mark(outlook: Outlook) -> Str {
+// Whether the plan gives this member the support that the chair owes them.
+fn support(sitting: Sitting, stances: Stances, seat: Seat) -> Run {
+  favorite = sitting.meeting().favorite(seat)
+  outlook = forecast.any_win(stances, sitting.plan.deals, sitting.plan.agenda, favorite)
+  run(" {support_mark(outlook)}", look.for_outlook(outlook))
+}
+
+table support_mark(outlook: Outlook) -> Str {
   :sure     => "✓ met"
   :in_doubt => "? unsure"
   :hopeless => "✗ unmet"
