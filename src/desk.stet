@@ -7,6 +7,10 @@ import ./voting { Motion }
 
 const opening_advice = "The agenda that you were dealt loses. See what ★ would beat, and find a way for that to be left standing when ★ is called."
 
+// A member backs a motion for a promise of the chair's support, or because the chair has called in
+// a vote that they owe.
+pub type DealKind = promise | call_in
+
 pub type Desk {
   pub readonly dispute: Dispute,
   pub readonly sitting: Sitting,
@@ -94,18 +98,38 @@ pub fn Desk.sound_out(edit self) {
   @notice = "You take {member.title} to tea. “{voices.of(member).when_sounded_out}”"
 }
 
-// Makes a deal for the selected motion, or calls it off if it has been made.
-pub fn Desk.toggle_deal(edit self) {
-  member = members.at(@seat)
-  if @sitting.plan.bought()[@seat] == some(@motion()) {
+// Makes this kind of deal for the selected motion, or calls it off if it has been made.
+pub fn Desk.toggle_deal(edit self, kind: DealKind) {
+  if @has_deal(kind) {
     @sitting.call_off(@seat)
-    @notice = "You call off your deal with {member.title}."
+    @notice = @announce_calling_off(kind)
     return
   }
 
-  @sitting.bargain(@seat, @item) catch refusal {
+  {
+    match kind {
+      :promise => @sitting.bargain(@seat, @item)
+      :call_in => @sitting.call_in(@seat, @item)
+    }
+  } catch refusal {
     @notice = @explain(refusal)
     return
+  }
+
+  @notice = @announce_deal(kind)
+}
+
+// Whether the selected member backs the selected motion, by this kind of deal.
+fn Desk.has_deal(self, kind: DealKind) -> Bool {
+  plan = @sitting.plan
+  plan.deals[@seat] == some(@motion()) and plan.is_called_in[@seat] == (kind is :call_in)
+}
+
+fn Desk.announce_deal(self, kind: DealKind) -> Text {
+  member = members.at(@seat)
+  backing = "{member.title} will back {@motion().letter} today"
+  if kind is :call_in {
+    return "You call in the vote that you're owed. {backing}, which takes no favors and leaves no debt."
   }
 
   debt = if @sitting.meeting().is_last {
@@ -114,27 +138,15 @@ pub fn Desk.toggle_deal(edit self) {
     "you promise that their favorite will win a roll call at the next meeting"
   }
 
-  @notice =
-    "“{voices.of(member).when_offered_a_deal}” {member.title} will back {@motion().letter} today, "
-      + "and {debt}."
+  "“{voices.of(member).when_offered_a_deal}” {backing}, and {debt}."
 }
 
-// Calls in the selected member's vote for the selected motion, or calls that off if it's been done.
-pub fn Desk.toggle_call_in(edit self) {
+fn Desk.announce_calling_off(self, kind: DealKind) -> Text {
   name = members.at(@seat).title
-  if @sitting.plan.is_called_in[@seat] and @sitting.plan.deals[@seat] == some(@motion()) {
-    @sitting.call_off(@seat)
-    @notice = "You call off your deal with {name}, who still owes you a vote."
-    return
+  match kind {
+    :promise => "You call off your deal with {name}."
+    :call_in => "You call off your deal with {name}, who still owes you a vote."
   }
-
-  @sitting.call_in(@seat, @item) catch refusal {
-    @notice = @explain(refusal)
-    return
-  }
-
-  @notice = "You call in the vote that you're owed. {name} will back {@motion().letter} today, "
-    + "which takes no favors and leaves no debt."
 }
 
 pub fn Desk.start_over(edit self) {

@@ -74,8 +74,8 @@ fn handle_keys(edit desk: Desk) {
   if ui.is_pressed(:right) or ui.is_pressed(:char('l')) { desk.move_item(1) }
   if ui.is_pressed(:char('d')) { desk.cycle_decoy() }
   if ui.is_pressed(:char('s')) { desk.sound_out() }
-  if ui.is_pressed(:char('p')) { desk.toggle_deal() }
-  if ui.is_pressed(:char('c')) { desk.toggle_call_in() }
+  if ui.is_pressed(:char('p')) { desk.toggle_deal(:promise) }
+  if ui.is_pressed(:char('c')) { desk.toggle_deal(:call_in) }
   if ui.is_pressed(:char('r')) { desk.start_over() }
   if ui.is_pressed(:tab) { desk.select_next_seat() }
   if look.pressed_number(seats) is some(seat) { desk.select_seat(seat) }
