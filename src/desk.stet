@@ -3,7 +3,7 @@ import ./disputes { Dispute }
 import ./members { Seat, seats }
 import ./sitting { Refusal, Sitting }
 import ./voices
-import ./voting { Motion }
+import ./voting { Deals, Motion }
 
 const opening_advice = "The agenda that you were dealt loses. See what ★ would beat, and find a way for that to be left standing when ★ is called."
 
@@ -54,10 +54,16 @@ pub fn Desk.select_seat(edit self, seat: Seat) {
 
 pub fn Desk.select_next_seat(edit self) { @select_seat((@seat + 1) % seats) }
 
-// Each press brings out the next decoy, and after the last puts them away.
+// Each press of the key brings out the next decoy, and after the last puts them away.
+table decoy_after(decoy: Motion?) -> Motion? {
+  none     => :x
+  some(:x) => :y
+  _        => none
+}
+
 pub fn Desk.cycle_decoy(edit self) {
   // It says that deals are off just when it has called some off.
-  claim @notice.ends_with(" off.") == (@sitting.plan.deals != old @sitting.plan.deals)
+  claim says_deals_are_off(@notice) == (@sitting.plan.deals != old @sitting.plan.deals)
 
   leaving = @sitting.decoy()
   deals = @sitting.plan.deals
@@ -67,24 +73,35 @@ pub fn Desk.cycle_decoy(edit self) {
     if deals[seat] is some(backed) and backed.is_decoy { leaving == some(backed) }
   }
 
-  decoy: Motion? = match leaving {
-    none => :x
-    some(:x) => :y
-    else => none
-  }
-
-  @sitting.set_decoy(decoy)
+  arriving = decoy_after(leaving)
+  @sitting.set_decoy(arriving)
   @item = 0
-  @notice = match decoy {
-    some(motion) => "With a straight face, you introduce “{@dispute.title(motion)}”."
+  @notice = @announce_decoy(arriving) + announce_lost_deals(deals, leaving)
+}
+
+// A notice is only text, so this goes by its last word. The sentence about lost deals comes last,
+// and ends in "is off." or "are off.". The one about the decoy ends in "drawer." or in a quotation
+// mark and a period, so not even a decoy's title can pass for it.
+spec fn says_deals_are_off(notice: Str) -> Bool { notice.ends_with(" off.") }
+
+fn Desk.announce_decoy(self, arriving: Motion?) -> Text {
+  claim not says_deals_are_off(result)
+
+  match arriving {
+    some(decoy) => "With a straight face, you introduce “{@dispute.title(decoy)}”."
     none => "You put the decoy back in your drawer."
   }
+}
 
-  gone = leaving else return
-  match deals.count(deal => deal == some(gone)) {
-    0 => {}
-    1 => @notice += " Your deal for {gone.letter} is off."
-    else => @notice += " Your deals for {gone.letter} are off."
+fn announce_lost_deals(deals: Deals, leaving: Motion?) -> Text {
+  spec is_any_lost = leaving is not none and deals.has(leaving)
+  claim if is_any_lost { says_deals_are_off(result) } else { result == "" }
+
+  decoy = leaving else return ""
+  match deals.count(deal => deal == some(decoy)) {
+    0 => ""
+    1 => " Your deal for {decoy.letter} is off."
+    else => " Your deals for {decoy.letter} are off."
   }
 }
 
