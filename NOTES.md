@@ -1,5 +1,5 @@
 # Notes
-These rules are in the player's words.
+These rules are in the player's words. SPEC.md and README.md have the rest.
 
 ## Rules that must always hold
 1. **No vote comes from nowhere.** A member votes for the motion that they've agreed to back, and
@@ -29,10 +29,7 @@ These rules are in the player's words.
 
 ## Other rules
 ### Deals
-- A member won't back the motion that they rank last, at any price, and Rev. Amory never trades.
-- A member who has declared only a favorite has to be sounded out before they'll deal.
-- Each member makes one deal at most in a meeting, and none while I owe them support.
-- `c` and `p` replace each other's deal, and a refusal of either changes nothing.
+- `c` and `p` replace each other's deal.
 - A deal is paid for, or its vote used up, even if it changes no vote or the proposal fails.
 - A vote that I've called in is still mine if its deal is called off. Otherwise the roll call's reason
   says that I called it in.
@@ -52,7 +49,6 @@ These rules are in the player's words.
   roll call's winner in doubt, and has two deals at most, paid for in favors.
 - The briefing gives a request in the member's own voice, and plainly. The corridor and the minutes
   say how it went, and the desk shows who owes me a vote.
-- At a meeting with a request, any plan that I'm shown afterward grants it too.
 
 ### The worth
 - The worth and the total are on the verdict's line, and keep up with every move. The worth is written
@@ -76,7 +72,6 @@ These rules are in the player's words.
   again from its start. Another `q` leaves it as it is, and one `n`, Space, Enter or Esc closes it.
 - Ctrl-C exits with 130. `y`, and `q` after the score, exit with 0. Each puts the terminal back before
   it prints the term's number. A signal, a bad option or an unusable terminal prints no number.
-- `n` after the score starts a new term without asking.
 - On a terminal that's too small, the game says so and waits as it was. I can still quit, and the
   question then begins with how to resign, followed by the term's number.
 - Everything fits at 80 by 24, with no words cut off.

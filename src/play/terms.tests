@@ -55,9 +55,11 @@ test "a chair who changes nothing owes nothing, and is mortified" {
 // README.md gives these keys as its example.
 test "a chair who carries just the first meeting has had their moment" {
   var player = seated(6)
-  _ = player.press("lllkhhjl")
+  expect player.press("lllkhhjl").contains("your proposal might carry")
   expect player.desk().sitting.plan.agenda == [:c, :a, :b, :proposal]
   expect player.sit_through_votes().contains("Carried!")
+  expect player.app.term.records[0].minutes.roll_calls.map(call => call.winner)
+    == [:c, :b, :proposal]
   _ = player.press(" ")
   player.pass_meetings(5)
   expect player.minute_book()[0] == "Carried 16"
